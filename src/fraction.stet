@@ -1,0 +1,116 @@
+// Exact times and amounts. Each operation works in 128 bits, so it only overflows if its answer
+// doesn't fit in lowest terms.
+
+pub type Numerator = Int where it >= 0
+pub type Denominator = Int where it >= 1
+
+// A number that's never negative. It's always in lowest terms, so `==` compares values.
+pub data Fraction { numerator: Numerator, denominator: Denominator }
+  where numerator.gcd(denominator) == 1, "a fraction has to be in lowest terms"
+
+pub type Positive = Fraction where it.numerator > 0, "has to be more than zero"
+
+// The exact answer needs a numerator or a denominator above 2^63 - 1.
+pub data Overflow {}
+
+pub const zero = Fraction { numerator: 0, denominator: 1 }
+pub const one = Fraction { numerator: 1, denominator: 1 }
+
+pub Fraction is Shown {
+  fn text(self) -> Text {
+    if @denominator == 1 { "{@numerator}" } else { "{@numerator}/{@denominator}" }
+  }
+}
+
+pub Overflow is Shown {
+  fn text(self) -> Text { "a fraction is too large to hold exactly" }
+}
+
+// Returns numerator / denominator, in lowest terms.
+export fn Fraction.new(numerator: Numerator, denominator: Denominator) -> Fraction {
+  claim result.equals_ratio(numerator, denominator)
+
+  common = numerator.gcd(denominator)
+  Fraction { numerator: numerator / common, denominator: denominator / common }
+}
+
+pub fn Fraction.is_zero(self) -> Bool { @numerator == 0 }
+
+// Returns whether this is less than `other`.
+export fn Fraction.is_below(self, other: Fraction) -> Bool {
+  i128(@numerator) * other.denominator < i128(other.numerator) * @denominator
+}
+
+export fn Fraction.plus(self, other: Fraction) -> Fraction fails Overflow {
+  claim if succeeds { result.is_sum(self, other) }
+
+  reduce(
+    i128(@numerator) * other.denominator + i128(other.numerator) * @denominator,
+    i128(@denominator) * other.denominator,
+  )
+}
+
+export fn Fraction.minus(self, other: Fraction) -> Fraction fails Overflow {
+  require not @is_below(other), "a fraction can't be negative"
+  claim if succeeds { result.is_difference(self, other) }
+
+  reduce(
+    i128(@numerator) * other.denominator - i128(other.numerator) * @denominator,
+    i128(@denominator) * other.denominator,
+  )
+}
+
+pub fn Fraction.times(self, other: Fraction) -> Fraction fails Overflow {
+  claim if succeeds {
+    result.equals_ratio(@numerator * other.numerator, @denominator * other.denominator)
+  }
+
+  reduce(i128(@numerator) * other.numerator, i128(@denominator) * other.denominator)
+}
+
+pub fn Fraction.over(self, other: Positive) -> Fraction fails Overflow {
+  claim if succeeds {
+    result.equals_ratio(@numerator * other.denominator, @denominator * other.numerator)
+  }
+
+  reduce(i128(@numerator) * other.denominator, i128(@denominator) * other.numerator)
+}
+
+fn reduce(numerator: i128, denominator: i128) -> Fraction fails Overflow {
+  require numerator >= 0, denominator >= 1
+  claim if succeeds { result.equals_ratio(numerator, denominator) }
+
+  common = wide_gcd(denominator, numerator)
+  Fraction {
+    numerator: Int.of(numerator / common) else fail Overflow {},
+    denominator: Int.of(denominator / common) else fail Overflow {},
+  }
+}
+
+// Euclid's algorithm, which std only has for 64 bits.
+fn wide_gcd(a: i128, b: i128) -> i128 {
+  require a >= 1, b >= 0
+  decreases b
+  claim result >= 1 and a % result == 0 and b % result == 0
+
+  // allow(deep-input): b halves at least every second call, so there are at most 256.
+  if b == 0 { a } else { wide_gcd(b, a % b) }
+}
+
+pub spec fn Fraction.equals_ratio(self, numerator: Int, denominator: Int) -> Bool {
+  @numerator * denominator == numerator * @denominator
+}
+
+pub spec fn Fraction.is_sum(self, a: Fraction, b: Fraction) -> Bool {
+  @equals_ratio(
+    a.numerator * b.denominator + b.numerator * a.denominator,
+    a.denominator * b.denominator,
+  )
+}
+
+pub spec fn Fraction.is_difference(self, a: Fraction, b: Fraction) -> Bool {
+  @equals_ratio(
+    a.numerator * b.denominator - b.numerator * a.denominator,
+    a.denominator * b.denominator,
+  )
+}
