@@ -1,5 +1,49 @@
 // Plays out timing puzzles with sandglasses, candles and leaky jugs, in exact fractions.
 
-import ./src/fraction
+import ./src/fraction { Fraction, Overflow }
+import ./src/plan { Step }
+import ./src/props { Prop }
+import ./src/refusal { Guess, Mistake, Reason, Refusal }
+import ./src/room { Room }
+import ./src/timeline { Timeline, is_orderly }
 
-pub type Fraction = fraction.Fraction
+// Plays the steps in order, and returns all that happens up to the last one. Fails at the first
+// step that relies on guessing, can't be done, or overflows.
+export fn play(props: [Prop], steps: [Step]) -> Timeline fails Refusal {
+  claim if succeeds { is_orderly(result.entries) }
+
+  // Every step is taken, and each at the start or when something is seen.
+  claim if succeeds { result.step_times.size == steps.size }
+  claim if succeeds {
+    every time in result.step_times {
+      any entry in result.entries { entry.time == time }
+    }
+  }
+
+  var room = Room(props), step_times = List<Fraction>()
+  for index, step in steps {
+    invariant step_times.size == index
+    invariant every time in step_times {
+      any entry in room.entries { entry.time == time }
+    }
+
+    take_step(edit room, step) catch failure {
+      reason: Reason = match failure {
+        Guess(guess) => :guess(guess)
+        Mistake(mistake) => :mistake(mistake)
+        Overflow(_) => :overflow
+      }
+
+      fail Refusal { step: index, reason }
+    }
+
+    step_times.push(room.now())
+  }
+
+  Timeline { entries: room.entries, step_times }
+}
+
+fn take_step(edit room: Room, step: Step) {
+  room.wait_for(step.cue)
+  for action in step.actions { room.act(action) }
+}

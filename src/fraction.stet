@@ -43,6 +43,7 @@ export fn Fraction.is_below(self, other: Fraction) -> Bool {
 
 export fn Fraction.plus(self, other: Fraction) -> Fraction fails Overflow {
   claim if succeeds { result.is_sum(self, other) }
+  claim if succeeds and not other.is_zero() { @is_below(result) }
 
   reduce(
     i128(@numerator) * other.denominator + i128(other.numerator) * @denominator,

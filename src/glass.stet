@@ -1,0 +1,37 @@
+// Sandglasses. Sand is measured by the time that it takes to fall.
+
+import ./forecast { Forecast }
+import ./fraction { Fraction, Positive, zero }
+import ./plan { PropId }
+
+// A sandglass, which starts upright with all its sand at the bottom.
+pub data Glass { duration: Positive }
+
+pub type GlassState { above: Fraction, below: Fraction, is_upright: Bool }
+
+pub fn GlassState.new(glass: Glass) -> GlassState {
+  GlassState { above: zero, below: glass.duration, is_upright: true }
+}
+
+pub fn GlassState.flip(edit self) {
+  claim @above == old @below and @below == old @above
+
+  swap(edit @above, edit @below)
+  @is_upright = true
+}
+
+pub fn GlassState.lay_down(edit self) { @is_upright = false }
+
+pub fn GlassState.stand_up(edit self) { @is_upright = true }
+
+pub fn GlassState.forecasts(self, id: PropId) -> List<Forecast> {
+  if @is_running() { [Forecast { event: :runs_out(id), wait: @above }] } else { [] }
+}
+
+pub fn GlassState.advance(edit self, elapsed: Fraction) {
+  if not @is_running() { return }
+  @above = @above.minus(elapsed)
+  @below = @below.plus(elapsed)
+}
+
+fn GlassState.is_running(self) -> Bool { @is_upright and not @above.is_zero() }

@@ -1,0 +1,50 @@
+// What a reader proposes: a list of steps, each of which waits for a cue and then acts.
+
+import ./fraction { Fraction }
+
+// A prop's position in the puzzle's list of props, from 0.
+pub type PropId = Size
+
+// Something that a prop does by itself, and that anyone in the room can see.
+pub type Event =
+  // The last of the prop's sand is gone.
+  | runs_out(PropId)
+
+// When a step happens. A cue that isn't an event has to fall at the start, or at the same time as
+// an event.
+pub type Cue =
+  // At the same time as the step before, or at the start.
+  | now
+  // The next time that this happens. If it won't, but it has just happened, that's now.
+  | on(Event)
+  // This long after the start.
+  | at(Fraction)
+  // This long after the step before, or after the start.
+  | after(Fraction)
+
+// Something that the solver does, which takes no time.
+pub type Action =
+  // Stands a glass the other way up.
+  | flip(PropId)
+  // Lays a glass on its side, which stops the sand.
+  | lay_down(PropId)
+  // Stands a glass the same way up as it was before it was laid down.
+  | stand_up(PropId)
+
+// Waits for the cue, and then does the actions in order. A step with no actions just notes the
+// time.
+pub data Step { cue: Cue, actions: List<Action> }
+
+pub fn Event.prop(self) -> PropId {
+  match self {
+    :runs_out(prop) => prop
+  }
+}
+
+pub Event is Shown {
+  fn text(self) -> Text {
+    match self {
+      :runs_out(prop) => "prop {prop} runs out"
+    }
+  }
+}

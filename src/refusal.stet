@@ -1,0 +1,51 @@
+// Why a plan is turned down.
+
+import ./fraction { Fraction }
+import ./plan { PropId }
+
+// The step could be done, but nobody in the room could tell when to do it.
+pub type Guess =
+  // The step falls at this time, and nothing can be seen to happen then.
+  | nothing_to_see(Fraction)
+
+// The step can't be done at all.
+pub type Mistake =
+  | no_such_prop(PropId)
+  // The cue has gone by, or would never come.
+  | never_comes
+
+pub type Reason =
+  | guess(Guess)
+  | mistake(Mistake)
+  // A time or an amount is too large to hold exactly, so the step couldn't be judged.
+  | overflow
+
+// The first step that can't be accepted, counting from 0.
+pub data Refusal { step: Size, reason: Reason }
+
+pub Guess is Shown {
+  fn text(self) -> Text {
+    match self {
+      :nothing_to_see(time) => "nothing can be seen to happen at time {time}"
+    }
+  }
+}
+
+pub Mistake is Shown {
+  fn text(self) -> Text {
+    match self {
+      :no_such_prop(prop) => "there's no prop {prop}"
+      :never_comes => "its cue has gone by, or never comes"
+    }
+  }
+}
+
+pub Refusal is Shown {
+  fn text(self) -> Text {
+    match @reason {
+      :guess(guess) => "step {@step} relies on guessing: {guess}"
+      :mistake(mistake) => "step {@step} can't be done: {mistake}"
+      :overflow => "step {@step} needs a fraction that's too large to hold exactly"
+    }
+  }
+}

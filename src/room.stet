@@ -1,0 +1,69 @@
+// The props and their history. The room's only clock is the time of its last entry, and only an
+// event adds an entry, so there's no way to act between events.
+
+import ./forecast { Forecast, events_due, shortest_wait }
+import ./fraction { Fraction, zero }
+import ./plan { Action, Cue, Event }
+import ./props { Prop, PropState, apply, prop_at }
+import ./refusal { Guess, Mistake }
+import ./timeline { Entry, is_orderly }
+
+pub type Room { props: List<PropState>, pub readonly entries: List<Entry> }
+  claim is_orderly(@entries)
+
+pub fn Room.new(props: [Prop]) -> Room {
+  states = props.map(prop => PropState(prop))
+  start = Entry { time: zero, events: [], actions: [] }
+  Room { props: states, entries: [start] }
+}
+
+pub fn Room.now(self) -> Fraction { @present().time }
+
+pub fn Room.act(edit self, action: Action) {
+  apply(edit @props, action)
+  @entries[@entries.size - 1].actions.push(action)
+}
+
+pub fn Room.wait_for(edit self, cue: Cue) {
+  claim (old @entries).is_prefix_of(@entries)
+
+  due = @time_of(cue) else fail Mistake.never_comes
+  while @now().is_below(due) {
+    invariant (old @entries).is_prefix_of(@entries)
+
+    @advance_toward(due)
+  }
+}
+
+fn Room.present(self) -> read Entry { @entries[@entries.size - 1] }
+
+// Returns when the cue comes, whether or not anyone could tell that it had.
+fn Room.time_of(self, cue: Cue) -> Fraction? {
+  match cue {
+    :now => @now()
+    :on(event) => @now().plus(try @wait_until(event))
+    :at(time) => if time.is_below(@now()) { none } else { time }
+    :after(wait) => @now().plus(wait)
+  }
+}
+
+fn Room.wait_until(self, event: Event) -> Fraction? {
+  forecasts = prop_at(@props, event.prop()).forecasts(event.prop())
+  if forecasts.first_where(forecast => forecast.event == event) is some(next) { return next.wait }
+  if @present().events.has(event) { zero } else { none }
+}
+
+// Moves on to the next events, unless that would pass `due`.
+fn Room.advance_toward(edit self, due: Fraction) {
+  claim (old @entries).is_prefix_of(@entries)
+
+  var forecasts = List<Forecast>()
+  for id, prop in @props { forecasts.append(prop.forecasts(id)) }
+
+  wait = shortest_wait(forecasts) else fail Guess.nothing_to_see(due)
+  time = @now().plus(wait)
+  if due.is_below(time) { fail Guess.nothing_to_see(due) }
+
+  for edit prop in @props { prop.advance(wait) }
+  @entries.push(Entry { time, events: events_due(forecasts, wait), actions: [] })
+}

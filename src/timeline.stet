@@ -1,0 +1,27 @@
+// What happened when a plan was played out.
+
+import ./fraction { Fraction }
+import ./plan { Action, Event }
+
+// All that happened at one time.
+pub data Entry {
+  time: Fraction,
+  // What was seen, in the order of the props. Only the start has nothing.
+  events: List<Event>,
+  // What was then done, in order.
+  actions: List<Action>,
+}
+
+pub data Timeline {
+  // The start, and each time that something was seen, up to the last step.
+  entries: List<Entry>,
+  // The time of each step.
+  step_times: List<Fraction>,
+}
+
+// The entries start at 0, no two share a time, and something is seen at each but the first.
+pub spec fn is_orderly(entries: [Entry]) -> Bool {
+  entries.size > 0 and entries[0].time.is_zero() and every i in 1..entries.size {
+    entries[i - 1].time.is_below(entries[i].time) and entries[i].events.size > 0
+  }
+}
