@@ -5,10 +5,14 @@ import ./fraction { Fraction }
 // A prop's position in the puzzle's list of props, from 0.
 pub type PropId = Size
 
+pub type End = top | bottom
+
 // Something that a prop does by itself, and that anyone in the room can see.
 pub type Event =
-  // The last of the prop's sand is gone.
+  // The last of the prop's sand or wax is gone.
   | runs_out(PropId)
+  // A candle's two flames meet. It runs out at the same time.
+  | flames_meet(PropId)
 
 // When a step happens. A cue that isn't an event has to fall at the start, or at the same time as
 // an event.
@@ -30,6 +34,10 @@ pub type Action =
   | lay_down(PropId)
   // Stands a glass the same way up as it was before it was laid down.
   | stand_up(PropId)
+  // Lights one end of a candle.
+  | light(PropId, End)
+  // Puts out one end of a candle.
+  | snuff(PropId, End)
 
 // Waits for the cue, and then does the actions in order. A step with no actions just notes the
 // time.
@@ -37,7 +45,7 @@ pub data Step { cue: Cue, actions: List<Action> }
 
 pub fn Event.prop(self) -> PropId {
   match self {
-    :runs_out(prop) => prop
+    :runs_out(prop) | :flames_meet(prop) => prop
   }
 }
 
@@ -45,6 +53,7 @@ pub Event is Shown {
   fn text(self) -> Text {
     match self {
       :runs_out(prop) => "prop {prop} runs out"
+      :flames_meet(prop) => "the flames of prop {prop} meet"
     }
   }
 }

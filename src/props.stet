@@ -1,5 +1,6 @@
 // What all kinds of prop have in common, and which actions suit each kind.
 
+import ./candle { Candle, CandleState }
 import ./forecast { Forecast }
 import ./fraction { Fraction }
 import ./glass { Glass, GlassState }
@@ -7,13 +8,14 @@ import ./plan { Action, PropId }
 import ./refusal { Mistake }
 
 // A prop as it is at the start.
-pub type Prop = | glass(Glass)
+pub type Prop = glass(Glass) | candle(Candle)
 
-pub type PropState = | glass(GlassState)
+pub type PropState = glass(GlassState) | candle(CandleState)
 
 pub fn PropState.new(prop: Prop) -> PropState {
   match prop {
     :glass(glass) => :glass(GlassState(glass))
+    :candle(candle) => :candle(CandleState(candle))
   }
 }
 
@@ -21,6 +23,7 @@ pub fn PropState.new(prop: Prop) -> PropState {
 pub fn PropState.forecasts(self, id: PropId) -> List<Forecast> {
   match self {
     :glass(glass) => glass.forecasts(id)
+    :candle(candle) => candle.forecasts(id)
   }
 }
 
@@ -28,6 +31,7 @@ pub fn PropState.forecasts(self, id: PropId) -> List<Forecast> {
 pub fn PropState.advance(edit self, elapsed: Fraction) {
   match edit self {
     :glass(glass) => glass.advance(elapsed)
+    :candle(candle) => candle.advance(elapsed)
   }
 }
 
@@ -36,6 +40,12 @@ pub fn apply(edit props: [PropState], action: Action) {
     :flip(id) => glass_at(edit props, id).flip()
     :lay_down(id) => glass_at(edit props, id).lay_down()
     :stand_up(id) => glass_at(edit props, id).stand_up()
+    :light(id, end) => {
+      edit candle = candle_at(edit props, id)
+      if candle.is_spent() { fail Mistake.spent_candle(id) }
+      candle.light(end)
+    }
+    :snuff(id, end) => candle_at(edit props, id).snuff(end)
   }
 }
 
@@ -46,5 +56,13 @@ pub fn prop_at(props: [PropState], id: PropId) -> edit PropState fails Mistake {
 fn glass_at(props: [PropState], id: PropId) -> edit GlassState fails Mistake {
   match edit prop_at(edit props, id) {
     :glass(glass) => glass
+    else => fail Mistake.wrong_kind(id)
+  }
+}
+
+fn candle_at(props: [PropState], id: PropId) -> edit CandleState fails Mistake {
+  match edit prop_at(edit props, id) {
+    :candle(candle) => candle
+    else => fail Mistake.wrong_kind(id)
   }
 }

@@ -13,6 +13,10 @@ pub type Mistake =
   | no_such_prop(PropId)
   // The cue has gone by, or would never come.
   | never_comes
+  // The action is for another kind of prop.
+  | wrong_kind(PropId)
+  // The candle has burned away, so it can't be lit.
+  | spent_candle(PropId)
 
 pub type Reason =
   | guess(Guess)
@@ -36,6 +40,8 @@ pub Mistake is Shown {
     match self {
       :no_such_prop(prop) => "there's no prop {prop}"
       :never_comes => "its cue has gone by, or never comes"
+      :wrong_kind(prop) => "prop {prop} is the wrong kind for that action"
+      :spent_candle(prop) => "prop {prop} has burned away"
     }
   }
 }

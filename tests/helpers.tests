@@ -1,4 +1,5 @@
 import /hourglass { play }
+import /src/candle { Candle }
 import /src/fraction { Fraction }
 import /src/glass { Glass }
 import /src/plan { Action, Cue, PropId, Step }
@@ -8,6 +9,8 @@ import /src/refusal { Reason }
 pub fn whole(number: Int) -> Fraction { Fraction(number, 1) }
 
 pub fn glass_of(minutes: Int) -> Prop { :glass(Glass { duration: whole(minutes) }) }
+
+pub fn uneven_candle(minutes: Int) -> Prop { :candle(Candle { duration: whole(minutes) }) }
 
 pub fn step(cue: Cue, actions: [Action] = []) -> Step { Step { cue, actions } }
 

@@ -1,0 +1,44 @@
+import ./helpers { glass_of, refusal_of, step, times, uneven_candle, when_out }
+import /hourglass { play }
+
+test "forty-five minutes from two uneven candles of an hour each" {
+  steps = [
+    step(:now, [:light(0, :top), :light(0, :bottom), :light(1, :top)]),
+    step(:on(:flames_meet(0)), [:light(1, :bottom)]),
+    when_out(1),
+  ]
+  expect times([uneven_candle(60), uneven_candle(60)], steps) == "0 30 45"
+}
+
+test "when two flames meet, the candle runs out too" {
+  steps = [step(:now, [:light(0, :top), :light(0, :bottom)]), when_out(0)]
+  expect times([uneven_candle(7)], steps) == "0 7/2"
+  expect play([uneven_candle(7)], steps).entries[1].events == [:flames_meet(0), :runs_out(0)]
+}
+
+test "an end that's lit twice has one flame, which meets nothing" {
+  start = step(:now, [:light(0, :bottom), :light(0, :bottom)])
+  expect times([uneven_candle(7)], [start, when_out(0)]) == "0 7"
+  steps = [start, step(:on(:flames_meet(0)))]
+  expect refusal_of([uneven_candle(7)], steps) == (1, :mistake(:never_comes))
+}
+
+test "a snuffed candle keeps the rest of its time" {
+  steps = [
+    step(:now, [:light(0, :top), :flip(1)]),
+    when_out(1, [:snuff(0, :top), :flip(1)]),
+    when_out(1, [:light(0, :bottom)]),
+    when_out(0),
+  ]
+  expect times([uneven_candle(10), glass_of(3)], steps) == "0 3 6 13"
+}
+
+test "a spent candle can't be lit" {
+  steps = [step(:now, [:light(0, :top)]), when_out(0, [:light(0, :bottom)])]
+  expect refusal_of([uneven_candle(7)], steps) == (1, :mistake(:spent_candle(0)))
+}
+
+test "an action has to suit its prop" {
+  expect refusal_of([uneven_candle(7)], [step(:now, [:flip(0)])]) == (0, :mistake(:wrong_kind(0)))
+  expect refusal_of([glass_of(7)], [step(:now, [:light(0, :top)])]) == (0, :mistake(:wrong_kind(0)))
+}
