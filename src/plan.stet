@@ -9,10 +9,12 @@ pub type End = top | bottom
 
 // Something that a prop does by itself, and that anyone in the room can see.
 pub type Event =
-  // The last of the prop's sand or wax is gone.
+  // The last of the prop's sand, wax or water is gone.
   | runs_out(PropId)
   // A candle's two flames meet. It runs out at the same time.
   | flames_meet(PropId)
+  // A jug leaks down to this one of its marks.
+  | reaches_mark(PropId, Fraction)
 
 // When a step happens. A cue that isn't an event has to fall at the start, or at the same time as
 // an event.
@@ -45,7 +47,7 @@ pub data Step { cue: Cue, actions: List<Action> }
 
 pub fn Event.prop(self) -> PropId {
   match self {
-    :runs_out(prop) | :flames_meet(prop) => prop
+    :runs_out(prop) | :flames_meet(prop) | :reaches_mark(prop, _) => prop
   }
 }
 
@@ -54,6 +56,7 @@ pub Event is Shown {
     match self {
       :runs_out(prop) => "prop {prop} runs out"
       :flames_meet(prop) => "the flames of prop {prop} meet"
+      :reaches_mark(prop, mark) => "prop {prop} reaches its mark at {mark}"
     }
   }
 }

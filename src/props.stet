@@ -4,18 +4,30 @@ import ./candle { Candle, CandleState }
 import ./forecast { Forecast }
 import ./fraction { Fraction }
 import ./glass { Glass, GlassState }
+import ./jug { Jug }
 import ./plan { Action, PropId }
 import ./refusal { Mistake }
 
 // A prop as it is at the start.
-pub type Prop = glass(Glass) | candle(Candle)
+pub type Prop = glass(Glass) | candle(Candle) | jug(Jug)
 
-pub type PropState = glass(GlassState) | candle(CandleState)
+pub type PropState = glass(GlassState) | candle(CandleState) | jug(Jug)
 
 pub fn PropState.new(prop: Prop) -> PropState {
   match prop {
     :glass(glass) => :glass(GlassState(glass))
     :candle(candle) => :candle(CandleState(candle))
+    :jug(jug) => :jug(Jug { ..jug, marks: without_repeats(jug.marks) })
+  }
+}
+
+// A mark that's listed twice is still one mark, and one event.
+fn without_repeats(marks: [Fraction]) -> List<Fraction> { Set.of(marks).keys() }
+
+pub fn PropState.has_mark(self, mark: Fraction) -> Bool {
+  match self {
+    :glass(_) | :candle(_) => false
+    :jug(jug) => jug.marks.has(mark)
   }
 }
 
@@ -24,6 +36,7 @@ pub fn PropState.forecasts(self, id: PropId) -> List<Forecast> {
   match self {
     :glass(glass) => glass.forecasts(id)
     :candle(candle) => candle.forecasts(id)
+    :jug(jug) => jug.forecasts(id)
   }
 }
 
@@ -32,6 +45,7 @@ pub fn PropState.advance(edit self, elapsed: Fraction) {
   match edit self {
     :glass(glass) => glass.advance(elapsed)
     :candle(candle) => candle.advance(elapsed)
+    :jug(jug) => jug.advance(elapsed)
   }
 }
 

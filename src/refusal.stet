@@ -7,6 +7,8 @@ import ./plan { PropId }
 pub type Guess =
   // The step falls at this time, and nothing can be seen to happen then.
   | nothing_to_see(Fraction)
+  // The cue is a mark that the prop doesn't have.
+  | no_such_mark(PropId, Fraction)
 
 // The step can't be done at all.
 pub type Mistake =
@@ -31,6 +33,7 @@ pub Guess is Shown {
   fn text(self) -> Text {
     match self {
       :nothing_to_see(time) => "nothing can be seen to happen at time {time}"
+      :no_such_mark(prop, mark) => "prop {prop} has no mark at {mark}"
     }
   }
 }

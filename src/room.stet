@@ -48,7 +48,12 @@ fn Room.time_of(self, cue: Cue) -> Fraction? {
 }
 
 fn Room.wait_until(self, event: Event) -> Fraction? {
-  forecasts = prop_at(@props, event.prop()).forecasts(event.prop())
+  prop = prop_at(@props, event.prop())
+  if event is :reaches_mark(id, mark) and not prop.has_mark(mark) {
+    fail Guess.no_such_mark(id, mark)
+  }
+
+  forecasts = prop.forecasts(event.prop())
   if forecasts.first_where(forecast => forecast.event == event) is some(next) { return next.wait }
   if @present().events.has(event) { zero } else { none }
 }

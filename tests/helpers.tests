@@ -1,7 +1,8 @@
 import /hourglass { play }
 import /src/candle { Candle }
-import /src/fraction { Fraction }
+import /src/fraction { Fraction, zero }
 import /src/glass { Glass }
+import /src/jug { Jug }
 import /src/plan { Action, Cue, PropId, Step }
 import /src/props { Prop }
 import /src/refusal { Reason }
@@ -11,6 +12,10 @@ pub fn whole(number: Int) -> Fraction { Fraction(number, 1) }
 pub fn glass_of(minutes: Int) -> Prop { :glass(Glass { duration: whole(minutes) }) }
 
 pub fn uneven_candle(minutes: Int) -> Prop { :candle(Candle { duration: whole(minutes) }) }
+
+pub fn jug_of(capacity: Int, water: Int = 0, leak: Fraction = zero, marks: [Int] = []) -> Prop {
+  :jug(Jug { capacity: whole(capacity), water: whole(water), leak, marks: marks.map(whole) })
+}
 
 pub fn step(cue: Cue, actions: [Action] = []) -> Step { Step { cue, actions } }
 

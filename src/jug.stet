@@ -1,0 +1,39 @@
+// Jugs, which may leak and may have marks.
+
+import ./forecast { Forecast }
+import ./fraction { Fraction, Positive, zero }
+import ./plan { PropId }
+
+pub data Jug {
+  capacity: Positive,
+  // How much is in it.
+  water: Fraction = zero,
+  // How much it loses in each unit of time, until it's dry.
+  leak: Fraction = zero,
+  // The amounts that are marked on its side, in any order.
+  marks: List<Fraction> = [],
+}
+  where not capacity.is_below(water), "a jug can't hold more than its capacity",
+    marks.all(mark => not capacity.is_below(mark)), "a jug's mark can't be above its brim"
+
+pub fn Jug.forecasts(self, id: PropId) -> List<Forecast> {
+  if not @is_dripping() { return [] }
+
+  var forecasts = List<Forecast>()
+  for mark in @marks {
+    if mark.is_below(@water) {
+      forecasts.push(Forecast { event: :reaches_mark(id, mark), wait: @time_to_fall_to(mark) })
+    }
+  }
+
+  forecasts.push(Forecast { event: :runs_out(id), wait: @time_to_fall_to(zero) })
+  forecasts
+}
+
+pub fn Jug.advance(edit self, elapsed: Fraction) {
+  if @is_dripping() { @water = @water.minus(@leak.times(elapsed)) }
+}
+
+fn Jug.is_dripping(self) -> Bool { not @leak.is_zero() and not @water.is_zero() }
+
+fn Jug.time_to_fall_to(self, level: Fraction) -> Fraction { @water.minus(level).over(@leak) }
