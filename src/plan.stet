@@ -28,6 +28,17 @@ pub type Cue =
   // This long after the step before, or after the start.
   | after(Fraction)
 
+// Where a pour from one jug into another stops. One of them has to end empty, full or at a mark.
+pub type Until =
+  // When the source is empty or the target is full, whichever comes first.
+  | empty_or_full
+  // When the source holds this much.
+  | source_at(Fraction)
+  // When the target holds this much.
+  | target_at(Fraction)
+  // When this much has been poured.
+  | moved(Fraction)
+
 // Something that the solver does, which takes no time.
 pub type Action =
   // Stands a glass the other way up.
@@ -40,6 +51,16 @@ pub type Action =
   | light(PropId, End)
   // Puts out one end of a candle.
   | snuff(PropId, End)
+  // Fills a jug to the brim, from the tap.
+  | fill(PropId)
+  // Fills a jug up to one of its marks, from the tap.
+  | fill_to(PropId, Fraction)
+  // Empties a jug down the drain.
+  | drain(PropId)
+  // Pours water down the drain, until the jug is at one of its marks.
+  | drain_to(PropId, Fraction)
+  // Pours from the first jug into the second.
+  | pour(PropId, PropId, Until)
 
 // Waits for the cue, and then does the actions in order. A step with no actions just notes the
 // time.

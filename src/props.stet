@@ -2,10 +2,11 @@
 
 import ./candle { Candle, CandleState }
 import ./forecast { Forecast }
-import ./fraction { Fraction }
+import ./fraction { Fraction, zero }
 import ./glass { Glass, GlassState }
 import ./jug { Jug }
 import ./plan { Action, PropId }
+import ./pouring { drain_to, fill_to, pour }
 import ./refusal { Mistake }
 
 // A prop as it is at the start.
@@ -60,6 +61,20 @@ pub fn apply(edit props: [PropState], action: Action) {
       candle.light(end)
     }
     :snuff(id, end) => candle_at(edit props, id).snuff(end)
+    :fill(id) => {
+      edit jug = jug_at(edit props, id)
+      fill_to(edit jug, jug.capacity)
+    }
+    :fill_to(id, level) => fill_to(edit jug_at(edit props, id), level)
+    :drain(id) => drain_to(edit jug_at(edit props, id), zero)
+    :drain_to(id, level) => drain_to(edit jug_at(edit props, id), level)
+    :pour(from, into, until) => {
+      var source = copy jug_at(props, from), target = copy jug_at(props, into)
+      if from == into { fail Mistake.same_jug(from) }
+      pour(edit source, edit target, until)
+      props[from] = :jug(source)
+      props[into] = :jug(target)
+    }
   }
 }
 
@@ -77,6 +92,13 @@ fn glass_at(props: [PropState], id: PropId) -> edit GlassState fails Mistake {
 fn candle_at(props: [PropState], id: PropId) -> edit CandleState fails Mistake {
   match edit prop_at(edit props, id) {
     :candle(candle) => candle
+    else => fail Mistake.wrong_kind(id)
+  }
+}
+
+fn jug_at(props: [PropState], id: PropId) -> edit Jug fails Mistake {
+  match edit prop_at(edit props, id) {
+    :jug(jug) => jug
     else => fail Mistake.wrong_kind(id)
   }
 }

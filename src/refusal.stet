@@ -3,12 +3,14 @@
 import ./fraction { Fraction }
 import ./plan { PropId }
 
-// The step could be done, but nobody in the room could tell when to do it.
+// The step could be done, but nobody in the room could tell when to do it, or when to stop.
 pub type Guess =
   // The step falls at this time, and nothing can be seen to happen then.
   | nothing_to_see(Fraction)
   // The cue is a mark that the prop doesn't have.
   | no_such_mark(PropId, Fraction)
+  // A pour stops with no jug empty, full or at a mark.
+  | unmarked_level
 
 // The step can't be done at all.
 pub type Mistake =
@@ -19,6 +21,10 @@ pub type Mistake =
   | wrong_kind(PropId)
   // The candle has burned away, so it can't be lit.
   | spent_candle(PropId)
+  // A jug can't be poured into itself.
+  | same_jug(PropId)
+  // A pour would have to run backward, spill over, or use more water than there is.
+  | out_of_reach
 
 pub type Reason =
   | guess(Guess)
@@ -34,6 +40,7 @@ pub Guess is Shown {
     match self {
       :nothing_to_see(time) => "nothing can be seen to happen at time {time}"
       :no_such_mark(prop, mark) => "prop {prop} has no mark at {mark}"
+      :unmarked_level => "nothing shows where to stop pouring"
     }
   }
 }
@@ -45,6 +52,8 @@ pub Mistake is Shown {
       :never_comes => "its cue has gone by, or never comes"
       :wrong_kind(prop) => "prop {prop} is the wrong kind for that action"
       :spent_candle(prop) => "prop {prop} has burned away"
+      :same_jug(prop) => "prop {prop} can't be poured into itself"
+      :out_of_reach => "the pour can't reach that level"
     }
   }
 }

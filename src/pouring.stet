@@ -1,0 +1,71 @@
+// Moving water. A pour takes no time, and has to stop where the solver can see that it should.
+
+import ./fraction { Fraction }
+import ./jug { Jug }
+import ./plan { Until }
+import ./refusal { Guess, Mistake }
+
+pub fn fill_to(edit jug: Jug, level: Fraction) {
+  claim if succeeds { jug.water == level and stops_in_sight(old jug, level) }
+
+  if level.is_below(jug.water) or jug.capacity.is_below(level) { fail Mistake.out_of_reach }
+  if not can_stop_at(jug, level) { fail Guess.unmarked_level }
+  jug.water = level
+}
+
+pub fn drain_to(edit jug: Jug, level: Fraction) {
+  claim if succeeds { jug.water == level and stops_in_sight(old jug, level) }
+
+  if jug.water.is_below(level) { fail Mistake.out_of_reach }
+  if not can_stop_at(jug, level) { fail Guess.unmarked_level }
+  jug.water = level
+}
+
+pub fn pour(edit source: Jug, edit target: Jug, until: Until) {
+  // What one jug loses, the other gains.
+  claim if succeeds {
+    any moved: Fraction {
+      source.water.is_difference(old source.water, moved)
+        and target.water.is_sum(old target.water, moved)
+    }
+  }
+
+  claim if succeeds {
+    stops_in_sight(old source, source.water) or stops_in_sight(old target, target.water)
+  }
+
+  amount = amount_to_pour(source, target, until)
+  left = gap(amount, source.water)
+  level = target.water.plus(amount)
+  if target.capacity.is_below(level) { fail Mistake.out_of_reach }
+  if not can_stop_at(source, left) and not can_stop_at(target, level) { fail Guess.unmarked_level }
+
+  source.water = left
+  target.water = level
+}
+
+fn amount_to_pour(source: Jug, target: Jug, until: Until) -> Fraction {
+  match until {
+    :empty_or_full => {
+      space = gap(target.water, target.capacity)
+      if space.is_below(source.water) { space } else { source.water }
+    }
+    :source_at(level) => gap(level, source.water)
+    :target_at(level) => gap(target.water, level)
+    :moved(amount) => amount
+  }
+}
+
+fn gap(low: Fraction, high: Fraction) -> Fraction {
+  if high.is_below(low) { fail Mistake.out_of_reach }
+  high.minus(low)
+}
+
+// Leaving the level where it is takes no judgment either.
+fn can_stop_at(jug: Jug, level: Fraction) -> Bool {
+  level.is_zero() or level == jug.capacity or jug.marks.has(level) or level == jug.water
+}
+
+spec fn stops_in_sight(before: Jug, level: Fraction) -> Bool {
+  level == before.water or level.numerator == 0 or (before.marks + [before.capacity]).has(level)
+}
