@@ -1,23 +1,45 @@
-// Candles, which can burn from both ends. Wax is measured by the time that one flame takes to burn
-// it, which is known however unevenly it burns.
+// Candles, which can burn from both ends. Wax is measured as a share of the candle's burning time,
+// which is known however it burns. Only on an even candle is that also a share of its length.
 
 import ./forecast { Forecast }
-import ./fraction { Fraction, Positive, zero }
+import ./fraction { Fraction, Positive, one, zero }
 import ./plan { End, PropId }
 
-// A candle, which starts whole and unlit. `duration` is how long it lasts with one flame.
-pub data Candle { duration: Positive }
+// A place on a candle, as a share of its whole length, from the top.
+pub type CandleMark = Fraction
+  where 0 < it.numerator < it.denominator, "a candle's mark has to be between 0 and 1"
 
-// `burned` is how long this end has been alight in all.
+pub type Burn =
+  // Its length says nothing about time.
+  | uneven
+  // Equal lengths take equal times. It has these marks, in any order.
+  | even(List<CandleMark>)
+
+// A candle, which starts whole and unlit. `duration` is how long it lasts with one flame.
+pub data Candle { duration: Positive, burn: Burn }
+
 type EndState { burned: Fraction = zero, is_lit: Bool = false }
 
-pub type CandleState { wax: Fraction, top: EndState, bottom: EndState }
+pub type CandleState {
+  duration: Positive,
+  burn: Burn,
+  wax: Fraction,
+  top: EndState,
+  bottom: EndState,
+}
 
 pub fn CandleState.new(candle: Candle) -> CandleState {
-  CandleState { wax: candle.duration, top: EndState {}, bottom: EndState {} }
+  Candle { duration, burn } = candle
+  CandleState { duration, burn, wax: one, top: EndState {}, bottom: EndState {} }
 }
 
 pub fn CandleState.is_spent(self) -> Bool { @wax.is_zero() }
+
+pub fn CandleState.is_uneven(self) -> Bool { @burn is :uneven }
+
+pub fn CandleState.has_mark(self, mark: Fraction) -> Bool {
+  @burn is :even(marks) and marks.any(other => other == mark)
+}
 
 pub fn CandleState.light(edit self, end: End) {
   require not @is_spent()
@@ -28,12 +50,18 @@ pub fn CandleState.light(edit self, end: End) {
 pub fn CandleState.snuff(edit self, end: End) { @state_of(end).is_lit = false }
 
 pub fn CandleState.forecasts(self, id: PropId) -> List<Forecast> {
-  flames = End.all.count(end => @state_of(end).is_lit)
-  if flames == 0 { return [] }
+  if @flames() == 0 { return [] }
 
   var forecasts = List<Forecast>()
-  wait = @wax.over(Fraction(flames, 1))
-  if flames == 2 { forecasts.push(Forecast { event: :flames_meet(id), wait }) }
+  if @burn is :even(marks) {
+    for mark in marks {
+      wait = @time_to_reach(mark) else continue
+      forecasts.push(Forecast { event: :reaches_mark(id, mark), wait })
+    }
+  }
+
+  wait = @time_to_burn(@wax)
+  if @flames() == 2 { forecasts.push(Forecast { event: :flames_meet(id), wait }) }
   forecasts.push(Forecast { event: :runs_out(id), wait })
   forecasts
 }
@@ -41,12 +69,33 @@ pub fn CandleState.forecasts(self, id: PropId) -> List<Forecast> {
 pub fn CandleState.advance(edit self, elapsed: Fraction) {
   for end in End.all {
     if not @state_of(end).is_lit { continue }
-    @state_of(end).burned = @state_of(end).burned.plus(elapsed)
-    @wax = @wax.minus(elapsed)
+    share = elapsed.over(@duration)
+    @state_of(end).burned = @state_of(end).burned.plus(share)
+    @wax = @wax.minus(share)
   }
 
   if @is_spent() { (@top.is_lit, @bottom.is_lit) = (false, false) }
 }
+
+// Returns how long the nearest flame takes to reach a mark, or none if the mark has burned away.
+fn CandleState.time_to_reach(self, mark: CandleMark) -> Fraction? {
+  require @flames() > 0
+
+  height = one.minus(mark)
+  if not @top.burned.is_below(mark) or not @bottom.burned.is_below(height) { return none }
+
+  (above, below) = (mark.minus(@top.burned), height.minus(@bottom.burned))
+  is_top_first = @top.is_lit and (not @bottom.is_lit or above.is_below(below))
+  @duration.times(if is_top_first { above } else { below })
+}
+
+fn CandleState.time_to_burn(self, wax: Fraction) -> Fraction {
+  require @flames() > 0
+
+  wax.over(Fraction(@flames(), 1)).times(@duration)
+}
+
+fn CandleState.flames(self) -> Int { End.all.count(end => @state_of(end).is_lit) }
 
 fn CandleState.state_of(self, end: End) -> edit EndState {
   match end {

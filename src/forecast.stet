@@ -35,5 +35,7 @@ pub fn events_due(forecasts: [Forecast], wait: Positive) -> List<Event> {
 
   claim every event in result { forecasts.has(Forecast { event, wait }) }
 
-  forecasts.filter(forecast => forecast.wait == wait).map(forecast => forecast.event)
+  // A mark that's listed twice is still one event.
+  due = forecasts.filter(forecast => forecast.wait == wait)
+  Set.of(due.map(forecast => forecast.event)).keys()
 }

@@ -13,7 +13,7 @@ pub type Event =
   | runs_out(PropId)
   // A candle's two flames meet. It runs out at the same time.
   | flames_meet(PropId)
-  // A jug leaks down to this one of its marks.
+  // A jug leaks down to this one of its marks, or a flame reaches it on an even candle.
   | reaches_mark(PropId, Fraction)
 
 // When a step happens. A cue that isn't an event has to fall at the start, or at the same time as

@@ -18,16 +18,16 @@ pub fn PropState.new(prop: Prop) -> PropState {
   match prop {
     :glass(glass) => :glass(GlassState(glass))
     :candle(candle) => :candle(CandleState(candle))
-    :jug(jug) => :jug(Jug { ..jug, marks: without_repeats(jug.marks) })
+    :jug(jug) => :jug(jug)
   }
 }
 
-// A mark that's listed twice is still one mark, and one event.
-fn without_repeats(marks: [Fraction]) -> List<Fraction> { Set.of(marks).keys() }
+pub fn PropState.is_uneven_candle(self) -> Bool { self is :candle(candle) and candle.is_uneven() }
 
 pub fn PropState.has_mark(self, mark: Fraction) -> Bool {
   match self {
-    :glass(_) | :candle(_) => false
+    :glass(_) => false
+    :candle(candle) => candle.has_mark(mark)
     :jug(jug) => jug.marks.has(mark)
   }
 }

@@ -7,6 +7,8 @@ import ./plan { PropId }
 pub type Guess =
   // The step falls at this time, and nothing can be seen to happen then.
   | nothing_to_see(Fraction)
+  // The cue goes by the length of an uneven candle.
+  | uneven_candle(PropId)
   // The cue is a mark that the prop doesn't have.
   | no_such_mark(PropId, Fraction)
   // A pour stops with no jug empty, full or at a mark.
@@ -39,6 +41,7 @@ pub Guess is Shown {
   fn text(self) -> Text {
     match self {
       :nothing_to_see(time) => "nothing can be seen to happen at time {time}"
+      :uneven_candle(prop) => "prop {prop} burns unevenly, so its length doesn't tell the time"
       :no_such_mark(prop, mark) => "prop {prop} has no mark at {mark}"
       :unmarked_level => "nothing shows where to stop pouring"
     }

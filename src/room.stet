@@ -49,8 +49,9 @@ fn Room.time_of(self, cue: Cue) -> Fraction? {
 
 fn Room.wait_until(self, event: Event) -> Fraction? {
   prop = prop_at(@props, event.prop())
-  if event is :reaches_mark(id, mark) and not prop.has_mark(mark) {
-    fail Guess.no_such_mark(id, mark)
+  if event is :reaches_mark(id, mark) {
+    if prop.is_uneven_candle() { fail Guess.uneven_candle(id) }
+    if not prop.has_mark(mark) { fail Guess.no_such_mark(id, mark) }
   }
 
   forecasts = prop.forecasts(event.prop())

@@ -1,5 +1,5 @@
 import /hourglass { play }
-import /src/candle { Candle }
+import /src/candle { Candle, CandleMark }
 import /src/fraction { Fraction, zero }
 import /src/glass { Glass }
 import /src/jug { Jug }
@@ -11,7 +11,13 @@ pub fn whole(number: Int) -> Fraction { Fraction(number, 1) }
 
 pub fn glass_of(minutes: Int) -> Prop { :glass(Glass { duration: whole(minutes) }) }
 
-pub fn uneven_candle(minutes: Int) -> Prop { :candle(Candle { duration: whole(minutes) }) }
+pub fn uneven_candle(minutes: Int) -> Prop {
+  :candle(Candle { duration: whole(minutes), burn: :uneven })
+}
+
+pub fn even_candle(minutes: Int, marks: [CandleMark] = []) -> Prop {
+  :candle(Candle { duration: whole(minutes), burn: :even(marks) })
+}
 
 pub fn jug_of(capacity: Int, water: Int = 0, leak: Fraction = zero, marks: [Int] = []) -> Prop {
   :jug(Jug { capacity: whole(capacity), water: whole(water), leak, marks: marks.map(whole) })
