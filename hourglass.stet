@@ -45,5 +45,5 @@ export fn play(props: [Prop], steps: [Step]) -> Timeline fails Refusal {
 
 fn take_step(edit room: Room, step: Step) {
   room.wait_for(step.cue)
-  for action in step.actions { room.act(action) }
+  room.act(step.actions)
 }

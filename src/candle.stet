@@ -37,6 +37,11 @@ pub fn CandleState.is_spent(self) -> Bool { @wax.is_zero() }
 
 pub fn CandleState.is_uneven(self) -> Bool { @burn is :uneven }
 
+// Returns the share of its length that's left, which isn't known of an uneven candle.
+pub fn CandleState.length(self) -> Fraction? {
+  if @is_uneven() { none } else { @wax }
+}
+
 pub fn CandleState.has_mark(self, mark: Fraction) -> Bool {
   @burn is :even(marks) and marks.any(other => other == mark)
 }
@@ -64,6 +69,11 @@ pub fn CandleState.forecasts(self, id: PropId) -> List<Forecast> {
   if @flames() == 2 { forecasts.push(Forecast { event: :flames_meet(id), wait }) }
   forecasts.push(Forecast { event: :runs_out(id), wait })
   forecasts
+}
+
+// Returns how long it takes to lose this much wax, or none if it isn't lit.
+pub fn CandleState.time_to_lose(self, wax: Fraction) -> Fraction? {
+  if @flames() > 0 { @time_to_burn(wax) } else { none }
 }
 
 pub fn CandleState.advance(edit self, elapsed: Fraction) {

@@ -7,7 +7,7 @@ import ./plan { PropId }
 // A sandglass, which starts upright with all its sand at the bottom.
 pub data Glass { duration: Positive }
 
-pub type GlassState { above: Fraction, below: Fraction, is_upright: Bool }
+pub type GlassState { pub readonly above: Fraction, below: Fraction, is_upright: Bool }
 
 pub fn GlassState.new(glass: Glass) -> GlassState {
   GlassState { above: zero, below: glass.duration, is_upright: true }
@@ -26,6 +26,11 @@ pub fn GlassState.stand_up(edit self) { @is_upright = true }
 
 pub fn GlassState.forecasts(self, id: PropId) -> List<Forecast> {
   if @is_running() { [Forecast { event: :runs_out(id), wait: @above }] } else { [] }
+}
+
+// Returns how long it takes to lose this much sand, or none if it isn't running.
+pub fn GlassState.time_to_lose(self, sand: Fraction) -> Fraction? {
+  if @is_running() { sand } else { none }
 }
 
 pub fn GlassState.advance(edit self, elapsed: Fraction) {

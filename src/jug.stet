@@ -30,6 +30,11 @@ pub fn Jug.forecasts(self, id: PropId) -> List<Forecast> {
   forecasts
 }
 
+// Returns how long it takes to lose this much water, or none if it isn't dripping.
+pub fn Jug.time_to_lose(self, water: Fraction) -> Fraction? {
+  if @is_dripping() { water.over(@leak) } else { none }
+}
+
 pub fn Jug.advance(edit self, elapsed: Fraction) {
   if @is_dripping() { @water = @water.minus(@leak.times(elapsed)) }
 }

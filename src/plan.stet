@@ -27,6 +27,9 @@ pub type Cue =
   | at(Fraction)
   // This long after the step before, or after the start.
   | after(Fraction)
+  // When a prop has this much left: a glass's time still to run, a jug's water, or a share of a
+  // candle's length.
+  | left(PropId, Fraction)
 
 // Where a pour from one jug into another stops. One of them has to end empty, full or at a mark.
 pub type Until =

@@ -32,6 +32,26 @@ pub fn PropState.has_mark(self, mark: Fraction) -> Bool {
   }
 }
 
+// Returns how much sand, length or water is left, or none for an uneven candle.
+pub fn PropState.left(self) -> Fraction? {
+  claim (result is none) == @is_uneven_candle()
+
+  match self {
+    :glass(glass) => glass.above
+    :candle(candle) => candle.length()
+    :jug(jug) => jug.water
+  }
+}
+
+// Returns how long it takes for what's left to go down by `amount`, or none if it's standing still.
+pub fn PropState.time_to_lose(self, amount: Fraction) -> Fraction? {
+  match self {
+    :glass(glass) => glass.time_to_lose(amount)
+    :candle(candle) => candle.time_to_lose(amount)
+    :jug(jug) => jug.time_to_lose(amount)
+  }
+}
+
 // Returns all that will happen to the prop if it's left alone.
 pub fn PropState.forecasts(self, id: PropId) -> List<Forecast> {
   match self {

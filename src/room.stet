@@ -3,7 +3,7 @@
 
 import ./forecast { Forecast, events_due, shortest_wait }
 import ./fraction { Fraction, zero }
-import ./plan { Action, Cue, Event }
+import ./plan { Action, Cue, Event, PropId }
 import ./props { Prop, PropState, apply, prop_at }
 import ./refusal { Guess, Mistake }
 import ./timeline { Entry, is_orderly }
@@ -13,15 +13,18 @@ pub type Room { props: List<PropState>, pub readonly entries: List<Entry> }
 
 pub fn Room.new(props: [Prop]) -> Room {
   states = props.map(prop => PropState(prop))
-  start = Entry { time: zero, events: [], actions: [] }
+  start = Entry { time: zero, events: [], actions: [], left: amounts_left(states) }
   Room { props: states, entries: [start] }
 }
 
 pub fn Room.now(self) -> Fraction { @present().time }
 
-pub fn Room.act(edit self, action: Action) {
-  apply(edit @props, action)
-  @entries[@entries.size - 1].actions.push(action)
+pub fn Room.act(edit self, actions: [Action]) {
+  for action in actions { apply(edit @props, action) }
+
+  edit present = @entries[@entries.size - 1]
+  present.actions.extend(actions)
+  present.left = amounts_left(@props)
 }
 
 pub fn Room.wait_for(edit self, cue: Cue) {
@@ -44,6 +47,7 @@ fn Room.time_of(self, cue: Cue) -> Fraction? {
     :on(event) => @now().plus(try @wait_until(event))
     :at(time) => if time.is_below(@now()) { none } else { time }
     :after(wait) => @now().plus(wait)
+    :left(id, amount) => @now().plus(try @wait_until_left(id, amount))
   }
 }
 
@@ -59,6 +63,15 @@ fn Room.wait_until(self, event: Event) -> Fraction? {
   if @present().events.has(event) { zero } else { none }
 }
 
+fn Room.wait_until_left(self, id: PropId, amount: Fraction) -> Fraction? {
+  if amount.is_zero() { return @wait_until(:runs_out(id)) }
+
+  prop = prop_at(@props, id)
+  left = prop.left() else fail Guess.uneven_candle(id)
+  if left.is_below(amount) { return none }
+  if left == amount { zero } else { prop.time_to_lose(left.minus(amount)) }
+}
+
 // Moves on to the next events, unless that would pass `due`.
 fn Room.advance_toward(edit self, due: Fraction) {
   claim (old @entries).is_prefix_of(@entries)
@@ -71,5 +84,8 @@ fn Room.advance_toward(edit self, due: Fraction) {
   if due.is_below(time) { fail Guess.nothing_to_see(due) }
 
   for edit prop in @props { prop.advance(wait) }
-  @entries.push(Entry { time, events: events_due(forecasts, wait), actions: [] })
+  events = events_due(forecasts, wait)
+  @entries.push(Entry { time, events, actions: [], left: amounts_left(@props) })
 }
+
+fn amounts_left(props: [PropState]) -> List<Fraction?> { props.map(prop => prop.left()) }

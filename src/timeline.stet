@@ -10,6 +10,9 @@ pub data Entry {
   events: List<Event>,
   // What was then done, in order.
   actions: List<Action>,
+  // What each prop had left after that: a glass's time still to run, a jug's water, or a share of
+  // an even candle's length. It's none for an uneven candle.
+  left: List<Fraction?>,
 }
 
 pub data Timeline {
