@@ -2,7 +2,7 @@
 
 import ./src/fraction { Fraction, Overflow }
 import ./src/plan { Step }
-import ./src/props { Prop }
+import ./src/props { Prop, hides_uneven_candles, reads_uneven_candle }
 import ./src/refusal { Guess, Mistake, Reason, Refusal }
 import ./src/room { Room }
 import ./src/timeline { Timeline, is_orderly }
@@ -20,9 +20,19 @@ export fn play(props: [Prop], steps: [Step]) -> Timeline fails Refusal {
     }
   }
 
+  // No step that's accepted goes by an uneven candle's length, and no entry gives it.
+  claim if succeeds {
+    every step in steps { not reads_uneven_candle(step.cue, props) }
+  }
+
+  claim if succeeds {
+    every entry in result.entries { hides_uneven_candles(entry.left, props) }
+  }
+
   var room = Room(props), step_times = List<Fraction>()
   for index, step in steps {
-    invariant step_times.size == index
+    invariant step_times.size == index and room.setup == props
+    invariant every earlier in steps[..index] { not reads_uneven_candle(earlier.cue, props) }
     invariant every time in step_times {
       any entry in room.entries { entry.time == time }
     }

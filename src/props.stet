@@ -5,7 +5,7 @@ import ./forecast { Forecast }
 import ./fraction { Fraction, zero }
 import ./glass { Glass, GlassState }
 import ./jug { Jug }
-import ./plan { Action, PropId }
+import ./plan { Action, Cue, PropId }
 import ./pouring { drain_to, fill_to, pour }
 import ./refusal { Mistake }
 
@@ -63,6 +63,8 @@ pub fn PropState.forecasts(self, id: PropId) -> List<Forecast> {
 
 // Lets time pass, which mustn't go beyond the prop's next event.
 pub fn PropState.advance(edit self, elapsed: Fraction) {
+  claim @is_uneven_candle() == (old self).is_uneven_candle()
+
   match edit self {
     :glass(glass) => glass.advance(elapsed)
     :candle(candle) => candle.advance(elapsed)
@@ -71,6 +73,10 @@ pub fn PropState.advance(edit self, elapsed: Fraction) {
 }
 
 pub fn apply(edit props: [PropState], action: Action) {
+  claim every id, prop in props {
+    prop.is_uneven_candle() == (old props)[id].is_uneven_candle()
+  }
+
   match action {
     :flip(id) => glass_at(edit props, id).flip()
     :lay_down(id) => glass_at(edit props, id).lay_down()
@@ -121,4 +127,20 @@ fn jug_at(props: [PropState], id: PropId) -> edit Jug fails Mistake {
     :jug(jug) => jug
     else => fail Mistake.wrong_kind(id)
   }
+}
+
+pub spec fn Prop.burns_unevenly(self) -> Bool { self is :candle(candle) and candle.burn is :uneven }
+
+// That a candle is gone altogether can be seen, however it burned.
+pub spec fn reads_uneven_candle(cue: Cue, props: [Prop]) -> Bool {
+  match cue {
+    :on(:reaches_mark(id, _)) => id < props.size and props[id].burns_unevenly()
+    :left(id, length) => id < props.size and props[id].burns_unevenly() and length.numerator > 0
+    else => false
+  }
+}
+
+pub spec fn hides_uneven_candles(left: [Fraction?], props: [Prop]) -> Bool {
+  left.size == props.size
+    and every id, prop in props { (left[id] is none) == prop.burns_unevenly() }
 }

@@ -4,17 +4,25 @@
 import ./forecast { Forecast, events_due, shortest_wait }
 import ./fraction { Fraction, zero }
 import ./plan { Action, Cue, Event, PropId }
-import ./props { Prop, PropState, apply, prop_at }
+import ./props { Prop, PropState, apply, hides_uneven_candles, prop_at, reads_uneven_candle }
 import ./refusal { Guess, Mistake }
 import ./timeline { Entry, is_orderly }
 
-pub type Room { props: List<PropState>, pub readonly entries: List<Entry> }
+pub type Room {
+  pub readonly setup: List<Prop>,
+  props: List<PropState>,
+  pub readonly entries: List<Entry>,
+}
   claim is_orderly(@entries)
+  claim @props.size == @setup.size
+    and every id, prop in @props { prop.is_uneven_candle() == @setup[id].burns_unevenly() }
+  claim every entry in @entries { hides_uneven_candles(entry.left, @setup) }
+  claim every method { @setup == old @setup }
 
 pub fn Room.new(props: [Prop]) -> Room {
   states = props.map(prop => PropState(prop))
   start = Entry { time: zero, events: [], actions: [], left: amounts_left(states) }
-  Room { props: states, entries: [start] }
+  Room { setup: props, props: states, entries: [start] }
 }
 
 pub fn Room.now(self) -> Fraction { @present().time }
@@ -28,6 +36,7 @@ pub fn Room.act(edit self, actions: [Action]) {
 }
 
 pub fn Room.wait_for(edit self, cue: Cue) {
+  claim if succeeds { not reads_uneven_candle(cue, @setup) }
   claim (old @entries).is_prefix_of(@entries)
 
   due = @time_of(cue) else fail Mistake.never_comes
