@@ -1,0 +1,74 @@
+//! What a Rust program gets for bad, extreme and large input.
+
+use stet_hourglass::stet::Error;
+use stet_hourglass::*;
+
+fn fraction(numerator: i64, denominator: i64) -> Fraction {
+    Fraction { numerator, denominator }
+}
+
+fn whole(number: i64) -> Fraction {
+    fraction(number, 1)
+}
+
+fn glass(duration: Fraction) -> Prop {
+    Prop::Glass(Glass { duration })
+}
+
+/// Flips glass 0 at the start, and again each time that it runs out.
+fn flips(times: usize) -> Vec<Step> {
+    let again = Step { cue: Cue::On(Event::RunsOut(0)), actions: vec![Action::Flip(0)] };
+    let mut steps = vec![again; times + 1];
+    steps[0].cue = Cue::Now;
+    steps
+}
+
+#[test]
+fn a_prop_that_makes_no_sense_is_rejected() {
+    let jug = Jug::with_defaults(whole(3));
+    let candle = Candle { duration: whole(1), burn: Burn::Even(vec![whole(1)]) };
+    for (prop, complaint) in [
+        (glass(whole(0)), "more than zero"),
+        (glass(whole(-1)), "numerator"),
+        (glass(fraction(1, 0)), "denominator"),
+        (glass(fraction(2, 4)), "lowest terms"),
+        (Prop::Candle(candle), "between 0 and 1"),
+        (Prop::Jug(Jug { water: whole(4), ..jug.clone() }), "more than its capacity"),
+        (Prop::Jug(Jug { marks: vec![whole(4)], ..jug }), "above its brim"),
+    ] {
+        let Err(Error::Call(error)) = play(&[prop], &[]) else { panic!("accepted: {complaint}") };
+        assert!(error.to_string().contains(complaint), "{error}");
+    }
+}
+
+#[test]
+fn overflow_is_refused_at_its_step() {
+    let Err(Error::Failed(refusal)) = play(&[glass(whole(i64::MAX))], &flips(3)) else {
+        panic!("it wasn't refused")
+    };
+    assert_eq!(refusal, Refusal { step: 2, reason: Reason::Overflow });
+}
+
+#[test]
+fn the_time_between_two_steps_is_exact() {
+    let times = play(&[glass(fraction(1, 3))], &flips(3)).unwrap().step_times;
+    assert!(times[2].is_below(&times[3]).unwrap());
+    assert_eq!(times[3].minus(&times[1]).unwrap(), fraction(2, 3));
+    assert!(matches!(times[1].minus(&times[3]), Err(Error::Call(_))));
+}
+
+#[test]
+fn a_long_plan_does_not_drift() {
+    let timeline = play(&[glass(fraction(1, 10))], &flips(200_000)).unwrap();
+    assert_eq!(timeline.step_times.last(), Some(&whole(20_000)));
+}
+
+#[test]
+fn a_crowded_room_reports_each_tie_together() {
+    let marks = (1..100).map(whole).collect();
+    let jug = Jug { capacity: whole(100), water: whole(100), leak: fraction(3, 7), marks };
+    let wait = Step { cue: Cue::On(Event::RunsOut(0)), actions: vec![] };
+    let entries = play(&vec![Prop::Jug(jug); 1000], &[wait]).unwrap().entries;
+    assert_eq!(entries.len(), 101);
+    assert!(entries[1..].iter().all(|entry| entry.events.len() == 1000));
+}
