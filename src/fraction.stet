@@ -5,6 +5,7 @@ pub type Numerator = Int where it >= 0
 pub type Denominator = Int where it >= 1
 
 // A number that's never negative. It's always in lowest terms, so `==` compares values.
+// Order fractions with `is_below`, since Rust's `<` just compares their fields in turn.
 pub data Fraction { numerator: Numerator, denominator: Denominator }
   where numerator.gcd(denominator) == 1, "a fraction has to be in lowest terms"
 

@@ -8,6 +8,7 @@ import ./props { Prop, PropState, apply, hides_uneven_candles, prop_at, reads_un
 import ./refusal { Guess, Mistake }
 import ./timeline { Entry, is_orderly }
 
+// `setup` is the props as they were given, which the claims refer to.
 pub type Room {
   pub readonly setup: List<Prop>,
   props: List<PropState>,

@@ -6,7 +6,7 @@ import ./plan { Action, Event }
 // All that happened at one time.
 pub data Entry {
   time: Fraction,
-  // What was seen, in the order of the props. Only the start has nothing.
+  // What was seen, in the order of the props. It's only empty at the start.
   events: List<Event>,
   // What was then done, in order.
   actions: List<Action>,

@@ -71,3 +71,7 @@ fn pour(from: &str, into: &str, until: &Until) -> String {
         Until::Moved(amount) => format!("pour {amount} from {from} into {into}"),
     }
 }
+
+#[cfg(doctest)]
+#[doc = include_str!("../../../README.md")]
+struct Readme;
