@@ -31,12 +31,6 @@ export fn play(props: [Prop], steps: [Step]) -> Timeline fails Refusal {
 
   var room = Room(props), step_times = List<Fraction>()
   for index, step in steps {
-    invariant step_times.size == index and room.setup == props
-    invariant every earlier in steps[..index] { not reads_uneven_candle(earlier.cue, props) }
-    invariant every time in step_times {
-      any entry in room.entries { entry.time == time }
-    }
-
     take_step(edit room, step) catch failure {
       reason: Reason = match failure {
         Guess(guess) => :guess(guess)

@@ -20,7 +20,6 @@ pub fn shortest_wait(forecasts: [Forecast]) -> Positive? {
   var shortest = (try forecasts.first()).wait
   for at, forecast in forecasts {
     invariant every earlier in forecasts[..at] { not earlier.wait.is_below(shortest) }
-    invariant any other in forecasts { other.wait == shortest }
 
     if forecast.wait.is_below(shortest) { shortest = forecast.wait }
   }

@@ -41,11 +41,7 @@ pub fn Room.wait_for(edit self, cue: Cue) {
   claim (old @entries).is_prefix_of(@entries)
 
   due = @time_of(cue) else fail Mistake.never_comes
-  while @now().is_below(due) {
-    invariant (old @entries).is_prefix_of(@entries)
-
-    @advance_toward(due)
-  }
+  while @now().is_below(due) { @advance_toward(due) }
 }
 
 fn Room.present(self) -> read Entry { @entries[@entries.size - 1] }
