@@ -1,17 +1,19 @@
 //! Checks this week's letters, and prints the column.
 
 use column::Letter;
+use std::io::Write;
 use stet_hourglass::stet::CallError;
 use stet_hourglass::Action::{Fill, Flip, Light, Pour};
 use stet_hourglass::End::{Bottom, Top};
 use stet_hourglass::Event::{FlamesMeet, RunsOut};
 use stet_hourglass::{Action, Burn, Candle, Cue, Fraction, Glass, Jug, Prop, Step, Until};
 
-fn main() -> Result<(), CallError> {
+fn main() -> Result<(), Box<dyn std::error::Error>> {
+    let mut out = std::io::stdout().lock();
     for letter in letters()? {
-        println!("{}", letter.title);
+        writeln!(out, "{}", letter.title)?;
         for line in letter.verdict()? {
-            println!("  {line}");
+            writeln!(out, "  {line}")?;
         }
     }
     Ok(())
