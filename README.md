@@ -75,17 +75,17 @@ These hold for every call that returns:
   time, which is that of an entry.
 - No accepted step waits for a mark on an uneven candle, or for any length of it but zero. No entry
   gives its length.
-- Of the events that the props foresee, the soonest is picked, along with all that tie with it.
+- Given a list of coming events, the search for the next finds the soonest, and all that tie with it.
 - A flip swaps the sand in the two bulbs. In a pour, one jug gains what the other loses. If a pour
   moves any water, it stops with a jug empty, full or at a mark.
 
 ## What's only tested
 
-That each prop's events come at their true times, that a step falls on its own cue and acts on the
-props that it names, and that sound plans are accepted and others refused at the right step. Those
-are compared on random plans with a model that counts grains and ticks. That arithmetic only
-overflows when its answer doesn't fit is compared with integers of any size. That `play` ends without
-a panic is only tested too, and so is the Rust caller.
+Random plans are compared with a model that counts grains and ticks. That tests that every event
+reaches the timeline at its true time, that a step falls on its own cue, that an action affects the
+right props by the right amount, and that sound plans are accepted and others refused at the right
+step. Arithmetic is compared with integers of any size, to test that it only overflows when its
+answer doesn't fit. That `play` ends without a panic is only tested too, and so is the Rust caller.
 
 It's checked at run time that fractions are in lowest terms and never negative, and that no jug is
 overfull.
