@@ -71,9 +71,9 @@ pub fn CandleState.forecasts(self, id: PropId) -> List<Forecast> {
   forecasts
 }
 
-// Returns how long it takes to lose this much wax, or none if it isn't lit.
-pub fn CandleState.time_to_lose(self, wax: Fraction) -> Fraction? {
-  if @flames() > 0 { @time_to_burn(wax) } else { none }
+// Returns how long it takes to get down to this much wax, or none if it isn't lit.
+pub fn CandleState.time_until_left(self, wax: Fraction) -> Fraction? {
+  if @flames() > 0 { @time_to_burn(@wax.minus(wax)) } else { none }
 }
 
 pub fn CandleState.advance(edit self, elapsed: Fraction) {
@@ -94,9 +94,12 @@ fn CandleState.time_to_reach(self, mark: CandleMark) -> Fraction? {
   height = one.minus(mark)
   if not @top.burned.is_below(mark) or not @bottom.burned.is_below(height) { return none }
 
-  (above, below) = (mark.minus(@top.burned), height.minus(@bottom.burned))
-  is_top_first = @top.is_lit and (not @bottom.is_lit or above.is_below(below))
-  @duration.times(if is_top_first { above } else { below })
+  // The distance from an unlit end isn't worked out, since it could overflow for nothing.
+  if not @bottom.is_lit { return @duration.times(mark.minus(@top.burned)) }
+  below = height.minus(@bottom.burned)
+  if not @top.is_lit { return @duration.times(below) }
+  above = mark.minus(@top.burned)
+  @duration.times(if above.is_below(below) { above } else { below })
 }
 
 fn CandleState.time_to_burn(self, wax: Fraction) -> Fraction {

@@ -28,9 +28,9 @@ pub fn GlassState.forecasts(self, id: PropId) -> List<Forecast> {
   if @is_running() { [Forecast { event: :runs_out(id), wait: @above }] } else { [] }
 }
 
-// Returns how long it takes to lose this much sand, or none if it isn't running.
-pub fn GlassState.time_to_lose(self, sand: Fraction) -> Fraction? {
-  if @is_running() { sand } else { none }
+// Returns how long it takes to get down to this much sand, or none if it isn't running.
+pub fn GlassState.time_until_left(self, sand: Fraction) -> Fraction? {
+  if @is_running() { @above.minus(sand) } else { none }
 }
 
 pub fn GlassState.advance(edit self, elapsed: Fraction) {

@@ -30,9 +30,9 @@ pub fn Jug.forecasts(self, id: PropId) -> List<Forecast> {
   forecasts
 }
 
-// Returns how long it takes to lose this much water, or none if it isn't dripping.
-pub fn Jug.time_to_lose(self, water: Fraction) -> Fraction? {
-  if @is_dripping() { water.over(@leak) } else { none }
+// Returns how long it takes to get down to this much water, or none if it isn't dripping.
+pub fn Jug.time_until_left(self, water: Fraction) -> Fraction? {
+  if @is_dripping() { @time_to_fall_to(water) } else { none }
 }
 
 pub fn Jug.advance(edit self, elapsed: Fraction) {

@@ -43,12 +43,12 @@ pub fn PropState.left(self) -> Fraction? {
   }
 }
 
-// Returns how long it takes for what's left to go down by `amount`, or none if it's standing still.
-pub fn PropState.time_to_lose(self, amount: Fraction) -> Fraction? {
+// Returns how long it takes for what's left to go down to `amount`, or none if it's standing still.
+pub fn PropState.time_until_left(self, amount: Fraction) -> Fraction? {
   match self {
-    :glass(glass) => glass.time_to_lose(amount)
-    :candle(candle) => candle.time_to_lose(amount)
-    :jug(jug) => jug.time_to_lose(amount)
+    :glass(glass) => glass.time_until_left(amount)
+    :candle(candle) => candle.time_until_left(amount)
+    :jug(jug) => jug.time_until_left(amount)
   }
 }
 

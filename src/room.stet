@@ -75,7 +75,7 @@ fn Room.wait_until_left(self, id: PropId, amount: Fraction) -> Fraction? {
   prop = prop_at(@props, id)
   left = prop.left() else fail Guess.uneven_candle(id)
   if left.is_below(amount) { return none }
-  if left == amount { zero } else { prop.time_to_lose(left.minus(amount)) }
+  if left == amount { zero } else { prop.time_until_left(amount) }
 }
 
 // Moves on to the next events, unless that would pass `due`.

@@ -1,0 +1,24 @@
+import ./helpers { even_candle, refusal_of, step, times, when_out, whole }
+import /src/fraction { Fraction }
+import /src/glass { Glass }
+import /src/jug { Jug }
+import /src/props { Prop }
+
+// Each of these fits, but their difference doesn't.
+const small = Fraction(1, 4_000_000_001)
+const smaller = Fraction(1, 4_000_000_003)
+
+test "a level that never comes is a mistake, however awkward the gap to it" {
+  jug = Prop.jug(Jug { capacity: whole(1), water: small })
+  expect refusal_of([jug], [step(:left(0, smaller))]) == (0, :mistake(:never_comes))
+}
+
+test "the way from an unlit end to a mark needn't fit" {
+  props = [even_candle(1, [small]), :glass(Glass { duration: smaller })]
+  steps = [
+    step(:now, [:light(0, :top), :flip(1)]),
+    when_out(1, [:snuff(0, :top), :light(0, :bottom), :flip(1)]),
+    when_out(1),
+  ]
+  expect times(props, steps) == "0 1/4000000003 2/4000000003"
+}
