@@ -5,6 +5,7 @@
 - **How does a jug leak?** At a steady rate, whatever its level, and onto the floor. Its drips can't be caught in another jug.
 - **Can a solver compare two props by eye,** such as two candles of the same height? No. Only an end, a brim or a mark that came with the prop can be recognized, and a solver can't add marks.
 - **Is there always a tap, a drain and a match?** Yes, and a glass may be laid on its side. If a puzzle forbids one of those, the caller has to turn that action away.
+- **May a sound plan be refused as an overflow, when every number in its timeline would fit?** Yes, if a fraction on the way doesn't, such as the wait for an event that would come after the last step. The last rule below lists them. Accepting every such plan would take fractions of any size inside the library.
 
 ## Rules that must always hold
 1. **Nothing is rounded.** Every time and amount is exact, and one that's too large to hold is refused.
@@ -23,4 +24,4 @@
 - A candle's mark is a share of its whole length, from the top. It's reached once, by the first flame to get there.
 - An action that changes nothing is allowed, such as lighting a lit end or pouring from an empty jug. Lighting a spent candle is a mistake.
 - Flipping a glass that's on its side stands it the other way up.
-- A step overflows if any fraction that's worked out for it doesn't fit, even the wait for an event that would come after it.
+- A step overflows only if one of these doesn't fit: the time of its cue or of the next event; the sand in a bulb, the water in a jug, or the share of a candle that's left or has gone from one end; what a prop loses between two entries; the wait for its cue or for any coming event, and how far the sand, a flame or the water has to go until then; or what a pour moves, and the space in a jug that it may fill.

@@ -6,11 +6,12 @@ import ./helpers { refusal_of, step }
 import ./ratio { exact }
 import /hourglass { play }
 import /src/candle { Candle, CandleMark }
-import /src/fraction { Fraction, Positive, zero }
+import /src/fraction { Denominator, Fraction, Positive, zero }
 import /src/glass { Glass }
 import /src/jug { Jug }
 import /src/plan { Action, Cue, End, Event, PropId, Step, Until }
 import /src/props { Prop }
+import /src/refusal { Reason }
 
 // A room takes all its sizes from a short list, so that events often tie.
 type Dealer { rng: Rng, sizes: List<Positive>, props: List<Prop> = [] }
@@ -91,7 +92,9 @@ fn Dealer.blind_cue(edit self) -> Cue {
 // Peeks at the model's present or one of its next entries, and words that time in any way.
 fn Dealer.informed_cue(edit self, model: ExactModel) -> Cue? {
   var later = copy model
-  for _ in 0..@rng.below(4) { _ = later.leap() }
+  for _ in 0..@rng.below(4) {
+    later.leap() catch _ { return none }
+  }
 
   entry = later.present()
   id = @rng.below(max(@props.size, 1))
@@ -108,6 +111,11 @@ fn Dealer.step(edit self, model: ExactModel) -> Step {
   step(informed else @blind_cue(), List.filled_by(@rng.below(4), _ => @action()))
 }
 
+fn verdict_of(edit model: ExactModel, next: Step) -> Reason? {
+  model.take_step(next) catch reason { return reason }
+  none
+}
+
 // A step that's refused is dropped once the refusals are compared, so that plans grow long.
 fn compare_with_model(take dealer: Dealer) {
   for _ in 0..dealer.rng.below(13) { dealer.props.push(dealer.prop()) }
@@ -117,7 +125,14 @@ fn compare_with_model(take dealer: Dealer) {
   for _ in 0..30 {
     next = dealer.step(model)
     var trial = copy model
-    trial.take_step(next) catch reason {
+    verdict = verdict_of(edit trial, next)
+
+    // An overflow is only right if the model has met a fraction that doesn't fit.
+    if trial.may_overflow and refusal_of(props, plan + [next]) == (plan.size, :overflow) {
+      continue
+    }
+
+    if verdict is some(reason) {
       // Whatever comes after a bad step, it's the one that's reported.
       expect refusal_of(props, plan + [next, step(dealer.blind_cue())]) == (plan.size, reason)
       continue
@@ -137,4 +152,27 @@ test "any room of small fractions agrees with the exact model" (seed: u64) {
   var rng = random.new(seed)
   sizes: List<Positive> = List.filled_by(5, _ => Fraction(1 + rng.below(6), 1 + rng.below(4)))
   compare_with_model(Dealer { rng, sizes })
+}
+
+// The sizes are made of only a few numbers, so that huge ones often cancel and the answer fits.
+fn awkward_room(numbers: [Denominator], take rng: Rng) -> Dealer {
+  var dealer = Dealer { rng, sizes: [] }
+  for _ in 0..5 {
+    dealer.sizes.push(Fraction(dealer.pick(numbers), dealer.pick(numbers)))
+  }
+
+  dealer
+}
+
+test "any room of awkward fractions agrees with the exact model" (
+  numbers: [Denominator; 4],
+  seed: u64,
+) {
+  compare_with_model(awkward_room(numbers, random.new(seed)))
+}
+
+test "fractions on the edge of overflow agree with the exact model" (seed: u64) {
+  var rng = random.new(seed)
+  large: List<Denominator> = List.filled_by(2, _ => max(1, Int(rng.next() >> (1 + rng.below(48)))))
+  compare_with_model(awkward_room(large + [1, 2, 3], rng))
 }

@@ -18,7 +18,13 @@ type Column {
   is_lit: [Bool; 2] = [false, false],
 }
 
-pub type ExactModel { columns: List<Column>, time: Ratio, pub entries: List<Entry> }
+pub type ExactModel {
+  columns: List<Column>,
+  time: Ratio,
+  pub entries: List<Entry>,
+  // Whether the last step needed a fraction that doesn't fit, out of those that NOTES.md lists.
+  pub may_overflow: Bool = false,
+}
 
 fn Column.new(prop: Prop) -> Column {
   head = match prop {
@@ -74,23 +80,47 @@ fn Column.covers(self, mark: Fraction) -> Bool {
   height.is_below(@head) and (@prop is :jug(_) or @foot.is_below(height))
 }
 
-// Returns how long it is until the column is gone or an end gets to a mark, if it's moving.
-fn Column.next_stop(self) -> Ratio? {
-  if @speed().sign() == 0 { return none }
+// Returns how long it takes for each covered mark to be reached, and for the column to be gone.
+fn Column.waits(self) -> List<Ratio> {
+  if @speed().sign() == 0 { return [] }
 
   [fall, rise] = @speeds()
-  var wait = @amount().over(@speed())
+  var waits = List<Ratio>()
   for mark in @marks().filter(mark => @covers(mark)) {
-    height = @height_of(mark)
-    if fall.sign() > 0 { wait = least(wait, @head.minus(height).over(fall)) }
-    if rise.sign() > 0 { wait = least(wait, height.minus(@foot).over(rise)) }
+    var arrivals = List<Ratio>()
+    if fall.sign() > 0 { arrivals.push(@head.minus(@height_of(mark)).over(fall)) }
+    if rise.sign() > 0 { arrivals.push(@height_of(mark).minus(@foot).over(rise)) }
+    if least(arrivals) is some(wait) { waits.push(wait) }
   }
 
-  wait
+  waits + [@amount().over(@speed())]
 }
 
-fn least(a: Ratio, b: Ratio) -> Ratio {
-  if b.is_below(a) { b } else { a }
+// Returns how far each end that's moving is from each covered mark, and from where it will stop.
+fn Column.distances(self) -> List<Ratio> {
+  [fall, rise] = @speeds()
+  var distances = List<Ratio>()
+  for mark in @marks().filter(mark => @covers(mark)) {
+    if fall.sign() > 0 { distances.push(@head.minus(@height_of(mark))) }
+    if rise.sign() > 0 { distances.push(@height_of(mark).minus(@foot)) }
+  }
+
+  if fall.sign() > 0 and rise.sign() > 0 { distances.push(@amount().over(exactly(2))) }
+  distances
+}
+
+// Returns what's left, the sand in the lower bulb, and the wax that has gone from each end.
+fn Column.contents(self) -> List<Ratio> {
+  if @prop is :jug(_) { [@amount()] } else { [@amount(), @brim().minus(@head), @foot] }
+}
+
+fn least(values: [Ratio]) -> Ratio? {
+  var lowest = copy try values.first()
+  for value in values {
+    if value.is_below(lowest) { lowest = value }
+  }
+
+  lowest
 }
 
 // Lets time pass, and returns what's seen.
@@ -125,18 +155,22 @@ fn Column.shows_its_level(self) -> Bool {
 
 pub fn ExactModel.new(props: [Prop]) -> ExactModel {
   var model = ExactModel { columns: props.map(prop => Column(prop)), time: exactly(0), entries: [] }
-  model.note([])
+  model.note([]) catch _ { panic("the props were given as fractions") }
   model
 }
 
 pub fn ExactModel.present(self) -> read Entry { @entries[@entries.size - 1] }
 
 pub fn ExactModel.take_step(edit self, step: Step) fails Reason {
+  @may_overflow = false
   due = @time_of(step.cue) else fail :mistake(:never_comes)
   if due.is_below(@time) { fail :mistake(:never_comes) }
 
+  @need([due])
   while @time.is_below(due) {
-    if not @leap() or due.is_below(@time) { fail :guess(:nothing_to_see(fit(due))) }
+    wait = @next_wait() else fail :guess(:nothing_to_see(fit(due)))
+    if due.is_below(@time.plus(wait)) { fail :guess(:nothing_to_see(fit(due))) }
+    @pass(wait)
   }
 
   for action in step.actions { @act(action) }
@@ -145,26 +179,43 @@ pub fn ExactModel.take_step(edit self, step: Step) fails Reason {
   @entries[last].left = @left()
 }
 
-// Moves on to the next time that something is seen. Returns false if everything is still.
-pub fn ExactModel.leap(edit self) -> Bool {
-  waits = @columns.filter_map(column => column.next_stop())
-  var wait = copy (waits.first() else return false)
-  for other in waits { wait = least(wait, other) }
-
-  var seen = List<Event>()
-  for id in 0..@columns.size { seen.append(@columns[id].run(id, wait)) }
-  @time = @time.plus(wait)
-  @note(seen)
-  true
+// Moves on to the next time that something is seen, if there is one.
+pub fn ExactModel.leap(edit self) fails Reason {
+  if @next_wait() is some(wait) { @pass(wait) }
 }
 
-fn fit(value: Ratio) -> Fraction { value.fitted() else panic("it's too large") }
+fn ExactModel.next_wait(edit self) -> Ratio? {
+  waits = @columns.flat_map(column => column.waits())
+  @need(waits + @columns.flat_map(column => column.distances()))
+  wait = try least(waits)
+  @need([@time.plus(wait)])
+  wait
+}
 
-fn ExactModel.left(self) -> List<Fraction?> {
+fn ExactModel.pass(edit self, wait: Ratio) fails Reason {
+  var seen = List<Event>()
+  for id in 0..@columns.size {
+    @need(@columns[id].speeds().map(speed => speed.times(wait)))
+    seen.append(@columns[id].run(id, wait))
+    @need(@columns[id].contents())
+  }
+
+  @time = @time.plus(wait)
+  @note(seen)
+}
+
+fn ExactModel.need(edit self, values: [Ratio]) {
+  if values.any(value => value.abs().fitted() is none) { @may_overflow = true }
+}
+
+// A number that a timeline or a refusal gives has to fit.
+fn fit(value: Ratio) -> Fraction fails Reason { value.fitted() else fail :overflow }
+
+fn ExactModel.left(self) -> List<Fraction?> fails Reason {
   @columns.map(column => if column.is_uneven() { none } else { some(fit(column.amount())) })
 }
 
-fn ExactModel.note(edit self, events: [Event]) {
+fn ExactModel.note(edit self, events: [Event]) fails Reason {
   @entries.push(Entry { time: fit(@time), events, actions: [], left: @left() })
 }
 
@@ -172,7 +223,7 @@ fn ExactModel.column(self, id: PropId) -> edit Column fails Reason {
   @columns.get(id) else fail :mistake(:no_such_prop(id))
 }
 
-fn ExactModel.time_of(self, cue: Cue) -> Ratio? fails Reason {
+fn ExactModel.time_of(edit self, cue: Cue) -> Ratio? fails Reason {
   match cue {
     :now => @time
     :at(time) => exact(time)
@@ -185,13 +236,18 @@ fn ExactModel.time_of(self, cue: Cue) -> Ratio? fails Reason {
 
       excess = column.amount().minus(exact(amount))
       if excess.sign() == 0 { return @time }
-      if column.speed().sign() == 0 { none } else { @time.plus(excess.over(column.speed())) }
+      if excess.sign() < 0 or column.speed().sign() == 0 { return none }
+
+      wait = excess.over(column.speed())
+      @need([excess, wait])
+      if column.is_lit == [true, true] { @need([excess.over(exactly(2))]) }
+      @time.plus(wait)
     }
   }
 }
 
 // Watches a copy of the prop by itself, until the event is seen or the prop is still.
-fn ExactModel.time_to_see(self, event: Event) -> Ratio? fails Reason {
+fn ExactModel.time_to_see(edit self, event: Event) -> Ratio? fails Reason {
   id = match event {
     :runs_out(prop) | :flames_meet(prop) | :reaches_mark(prop, _) => prop
   }
@@ -202,7 +258,8 @@ fn ExactModel.time_to_see(self, event: Event) -> Ratio? fails Reason {
     if not column.marks().has(mark) { fail :guess(:no_such_mark(id, mark)) }
   }
 
-  while column.next_stop() is some(wait) {
+  @need(column.waits() + column.distances())
+  while least(column.waits()) is some(wait) {
     time = time.plus(wait)
     if column.run(id, wait).has(event) { return time }
   }
@@ -246,6 +303,8 @@ fn ExactModel.act(edit self, action: Action) fails Reason {
     :pour(from, into, until) => {
       water = water_to_pour(@jug(from), @jug(into), until)
       if from == into { fail :mistake(:same_jug(from)) }
+      @need([water, @jug(from).head.minus(water), @jug(into).head.plus(water)])
+      if until is :empty_or_full { @need([@jug(into).brim().minus(@jug(into).head)]) }
       @move_water(from, into, water)
     }
   }
@@ -253,7 +312,10 @@ fn ExactModel.act(edit self, action: Action) fails Reason {
 
 fn water_to_pour(source: Column, target: Column, until: Until) -> Ratio {
   match until {
-    :empty_or_full => least(source.head, target.brim().minus(target.head))
+    :empty_or_full => {
+      space = target.brim().minus(target.head)
+      if space.is_below(source.head) { space } else { source.head }
+    }
     :source_at(level) => source.head.minus(exact(level))
     :target_at(level) => exact(level).minus(target.head)
     :moved(amount) => exact(amount)

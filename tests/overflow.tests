@@ -1,4 +1,4 @@
-import ./helpers { even_candle, refusal_of, step, times, when_out, whole }
+import ./helpers { even_candle, glass_of, refusal_of, step, times, when_out, whole }
 import /src/fraction { Fraction }
 import /src/glass { Glass }
 import /src/jug { Jug }
@@ -21,4 +21,12 @@ test "the way from an unlit end to a mark needn't fit" {
     when_out(1),
   ]
   expect times(props, steps) == "0 1/4000000003 2/4000000003"
+}
+
+test "the wait for a later event has to fit, but only once time has to pass" {
+  ages = 1 << 40
+  props = [Prop.jug(Jug { capacity: whole(ages), water: whole(ages), leak: Fraction(1, ages) })]
+  expect times(props, [step(:now)]) == "0"
+  steps = [step(:now, [:flip(1)]), when_out(1)]
+  expect refusal_of(props + [glass_of(ages)], steps) == (1, :overflow)
 }

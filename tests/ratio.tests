@@ -30,6 +30,8 @@ fn quotient(a: Integer, b: Integer) -> Integer {
 
 pub fn Ratio.sign(self) -> Int { @numerator.sign() }
 
+pub fn Ratio.abs(self) -> Ratio { Ratio { ..self, numerator: @numerator.abs() } }
+
 pub fn Ratio.is_below(self, other: Ratio) -> Bool {
   @numerator.mul(other.denominator).compare(other.numerator.mul(@denominator)) < 0
 }
