@@ -1,6 +1,8 @@
 // Exact times and amounts. Each operation works in 128 bits, so it only overflows if its answer
 // doesn't fit in lowest terms.
 
+part proofs/fraction
+
 pub type Numerator = Int where it >= 0
 pub type Denominator = Int where it >= 1
 
@@ -39,12 +41,18 @@ pub fn Fraction.is_zero(self) -> Bool { @numerator == 0 }
 
 // Returns whether this is less than `other`.
 export fn Fraction.is_below(self, other: Fraction) -> Bool {
+  claim result == (@grains() < other.grains())
+
+  proof grains_keep_order(self, other)
   i128(@numerator) * other.denominator < i128(other.numerator) * @denominator
 }
 
 export fn Fraction.plus(self, other: Fraction) -> Fraction fails Overflow {
   claim if succeeds { result.is_sum(self, other) }
   claim if succeeds and not other.is_zero() { @is_below(result) }
+  claim if succeeds { result.grains() == @grains() + other.grains() } by {
+    grains_of_sum(result, self, other)
+  }
 
   reduce(
     i128(@numerator) * other.denominator + i128(other.numerator) * @denominator,
@@ -55,6 +63,9 @@ export fn Fraction.plus(self, other: Fraction) -> Fraction fails Overflow {
 export fn Fraction.minus(self, other: Fraction) -> Fraction fails Overflow {
   require not @is_below(other), "a fraction can't be negative"
   claim if succeeds { result.is_difference(self, other) }
+  claim if succeeds { result.grains() == @grains() - other.grains() } by {
+    grains_of_sum(self, result, other)
+  }
 
   reduce(
     i128(@numerator) * other.denominator - i128(other.numerator) * @denominator,
@@ -67,12 +78,20 @@ pub fn Fraction.times(self, other: Fraction) -> Fraction fails Overflow {
     result.equals_ratio(@numerator * other.numerator, @denominator * other.denominator)
   }
 
+  claim if succeeds { result.grains() * unit() == @grains() * other.grains() } by {
+    grains_of_product(result, self, other)
+  }
+
   reduce(i128(@numerator) * other.numerator, i128(@denominator) * other.denominator)
 }
 
 pub fn Fraction.over(self, other: Positive) -> Fraction fails Overflow {
   claim if succeeds {
     result.equals_ratio(@numerator * other.denominator, @denominator * other.numerator)
+  }
+
+  claim if succeeds { result.grains() * other.grains() == @grains() * unit() } by {
+    grains_of_product(self, result, other)
   }
 
   reduce(i128(@numerator) * other.denominator, i128(@denominator) * other.numerator)
@@ -115,4 +134,24 @@ pub spec fn Fraction.is_difference(self, a: Fraction, b: Fraction) -> Bool {
     a.numerator * b.denominator - b.numerator * a.denominator,
     a.denominator * b.denominator,
   )
+}
+
+// Claims count times and amounts in grains, which are so fine that every Fraction is a whole number
+// of them. This is how many make 1. It's (2^63 - 1)!, and nothing ever works it out.
+pub spec fn unit() -> Int {
+  opaque
+
+  claim result >= 1
+
+  factorial(Int.max_value())
+}
+
+pub spec fn Fraction.grains(self) -> Int {
+  opaque
+
+  claim result >= 0 and (result == 0) == (@numerator == 0)
+
+  proof divides_unit(@denominator)
+
+  @numerator * (unit() / @denominator)
 }

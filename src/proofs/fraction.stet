@@ -1,0 +1,125 @@
+// Why a count of grains can stand in for a fraction.
+
+part of fraction
+
+spec fn factorial(n: Int) -> Int {
+  opaque
+
+  claim result >= 1
+
+  if n <= 0 { 1 } else { n * factorial(n - 1) }
+}
+
+proof fn divides_factorial(divisor: Int, n: Int) {
+  require 1 <= divisor <= n
+  decreases n
+  claim factorial(n) % divisor == 0
+
+  prove factorial(n) == n * factorial(n - 1)
+
+  if divisor < n {
+    divides_factorial(divisor, n - 1)
+    prove factorial(n) == divisor * (n * (factorial(n - 1) / divisor))
+  }
+}
+
+proof fn divides_unit(denominator: Denominator) {
+  claim unit() % denominator == 0 and unit() / denominator >= 1
+
+  divides_factorial(denominator, Int.max_value())
+}
+
+pub proof fn grains_are_exact(a: Fraction) {
+  claim a.grains() * a.denominator == a.numerator * unit()
+
+  divides_unit(a.denominator)
+}
+
+proof fn grains_keep_order(a: Fraction, b: Fraction) {
+  claim (a.grains() < b.grains()) == (a.numerator * b.denominator < b.numerator * a.denominator)
+
+  grains_are_exact(a)
+  grains_are_exact(b)
+  multiply_both_sides(a.grains() * a.denominator, a.numerator * unit(), b.denominator)
+  multiply_both_sides(b.grains() * b.denominator, b.numerator * unit(), a.denominator)
+  scaling_keeps_order(a.grains(), b.grains(), a.denominator * b.denominator)
+  scaling_keeps_order(a.numerator * b.denominator, b.numerator * a.denominator, unit())
+}
+
+proof fn cancel(a: Int, b: Int, factor: Int) {
+  require factor >= 1, a * factor == b * factor
+  claim a == b
+}
+
+proof fn grains_of_sum(sum: Fraction, a: Fraction, b: Fraction) {
+  require sum.is_sum(a, b)
+  claim sum.grains() == a.grains() + b.grains()
+
+  (s, p, q) = (sum.denominator, a.denominator, b.denominator)
+  grains_are_exact(sum)
+  grains_are_exact(a)
+  grains_are_exact(b)
+  multiply_both_sides(sum.grains() * s, sum.numerator * unit(), p * q)
+  multiply_both_sides(a.grains() * p, a.numerator * unit(), s * q)
+  multiply_both_sides(b.grains() * q, b.numerator * unit(), s * p)
+  multiply_both_sides(sum.numerator * p * q, (a.numerator * q + b.numerator * p) * s, unit())
+  cancel(sum.grains(), a.grains() + b.grains(), s * p * q)
+}
+
+proof fn grains_of_product(product: Fraction, a: Fraction, b: Fraction) {
+  require product.equals_ratio(a.numerator * b.numerator, a.denominator * b.denominator)
+  claim product.grains() * unit() == a.grains() * b.grains()
+
+  (s, p, q) = (product.denominator, a.denominator, b.denominator)
+  grains_are_exact(product)
+  grains_are_exact(a)
+  grains_are_exact(b)
+  multiply_both_sides(product.grains() * s, product.numerator * unit(), p * q * unit())
+  multiply_both_sides(a.grains() * p, a.numerator * unit(), b.grains() * q * s)
+  multiply_both_sides(b.grains() * q, b.numerator * unit(), a.numerator * unit() * s)
+  multiply_both_sides(product.numerator * p * q, a.numerator * b.numerator * s, unit() * unit())
+  cancel(product.grains() * unit(), a.grains() * b.grains(), s * p * q)
+}
+
+spec fn divides_both(divisor: Int, a: Int, b: Int) -> Bool {
+  divisor >= 1 and a % divisor == 0 and b % divisor == 0
+}
+
+// Returns (x, y) such that a * x + b * y is the greatest common divisor.
+spec fn bezout(a: Int, b: Int) -> (Int, Int) {
+  opaque
+
+  require a >= 1, b >= 0
+  decreases b
+  claim divides_both(a * result.0 + b * result.1, a, b)
+
+  if b == 0 { return (1, 0) }
+  (x, y) = bezout(b, a % b)
+  prove a * y + b * (x - a / b * y) == b * x + a % b * y
+  (y, x - a / b * y)
+}
+
+proof fn has_least_denominator(a: Fraction, numerator: Int, denominator: Int) {
+  require denominator >= 1, a.equals_ratio(numerator, denominator)
+  claim a.denominator <= denominator
+
+  (x, y) = bezout(a.denominator, a.numerator)
+  common = a.denominator * x + a.numerator * y
+  prove a.numerator.gcd(a.denominator) % common == 0
+  prove common == 1
+  multiply_both_sides(common, 1, denominator)
+  multiply_both_sides(a.numerator * denominator, numerator * a.denominator, y)
+  prove denominator == a.denominator * (denominator * x + numerator * y)
+}
+
+// So two events that are due at the same time are never taken for two times.
+pub proof fn equal_values_are_equal(a: Fraction, b: Fraction) {
+  claim (a.grains() == b.grains()) == (a == b)
+
+  grains_keep_order(a, b)
+  grains_keep_order(b, a)
+  if a.grains() == b.grains() {
+    has_least_denominator(a, b.numerator, b.denominator)
+    has_least_denominator(b, a.numerator, a.denominator)
+  }
+}
