@@ -18,14 +18,14 @@ pub type Burn =
 // A candle, which starts whole and unlit. `duration` is how long it lasts with one flame.
 pub data Candle { duration: Positive, burn: Burn }
 
-type EndState { burned: Fraction = zero, is_lit: Bool = false }
+pub data EndState { burned: Fraction = zero, is_lit: Bool = false }
 
 pub type CandleState {
-  duration: Positive,
-  burn: Burn,
-  wax: Fraction,
-  top: EndState,
-  bottom: EndState,
+  pub readonly duration: Positive,
+  pub readonly burn: Burn,
+  pub readonly wax: Fraction,
+  pub readonly top: EndState,
+  pub readonly bottom: EndState,
 }
 
 pub fn CandleState.new(candle: Candle) -> CandleState {

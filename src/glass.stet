@@ -7,7 +7,11 @@ import ./plan { PropId }
 // A sandglass, which starts upright with all its sand at the bottom.
 pub data Glass { duration: Positive }
 
-pub type GlassState { pub readonly above: Fraction, below: Fraction, is_upright: Bool }
+pub type GlassState {
+  pub readonly above: Fraction,
+  pub readonly below: Fraction,
+  pub readonly is_upright: Bool,
+}
 
 pub fn GlassState.new(glass: Glass) -> GlassState {
   GlassState { above: zero, below: glass.duration, is_upright: true }

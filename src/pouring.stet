@@ -1,6 +1,7 @@
 // Moving water. A pour takes no time, and has to stop where the solver can see that it should.
 
-import ./fraction { Fraction }
+import ./effects { is_pour, stops_in_sight }
+import ./fraction { Fraction, only_one_has_its_value }
 import ./jug { Jug }
 import ./plan { Until }
 import ./refusal { Guess, Mistake }
@@ -34,10 +35,20 @@ pub fn pour(edit source: Jug, edit target: Jug, until: Until) {
     stops_in_sight(old source, source.water) or stops_in_sight(old target, target.water)
   }
 
+  claim if succeeds { is_pour(until, old source, source, old target, target) }
+  claim if fails Guess(_) or fails Mistake(_) {
+    every emptier: Jug {
+      every fuller: Jug { not is_pour(until, old source, emptier, old target, fuller) }
+    }
+  }
+
   amount = amount_to_pour(source, target, until)
   left = gap(amount, source.water)
   level = target.water.plus(amount)
   if target.capacity.is_below(level) { fail Mistake.out_of_reach }
+
+  proof only_one_has_its_value(left)
+  proof only_one_has_its_value(level)
   if not can_stop_at(source, left) and not can_stop_at(target, level) { fail Guess.unmarked_level }
 
   source.water = left
@@ -64,8 +75,4 @@ fn gap(low: Fraction, high: Fraction) -> Fraction {
 // Leaving the level where it is takes no judgment either.
 fn can_stop_at(jug: Jug, level: Fraction) -> Bool {
   level.is_zero() or level == jug.capacity or jug.marks.has(level) or level == jug.water
-}
-
-spec fn stops_in_sight(before: Jug, level: Fraction) -> Bool {
-  level == before.water or level.numerator == 0 or (before.marks + [before.capacity]).has(level)
 }

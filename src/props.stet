@@ -1,13 +1,14 @@
 // What all kinds of prop have in common, and which actions suit each kind.
 
 import ./candle { Candle, CandleState }
+import ./effects { has_effect }
 import ./forecast { Forecast }
 import ./fraction { Fraction, zero }
 import ./glass { Glass, GlassState }
 import ./jug { Jug }
 import ./plan { Action, Cue, PropId }
 import ./pouring { drain_to, fill_to, pour }
-import ./refusal { Mistake }
+import ./refusal { Guess, Mistake }
 
 // A prop as it is at the start.
 pub type Prop = glass(Glass) | candle(Candle) | jug(Jug)
@@ -75,6 +76,13 @@ pub fn PropState.advance(edit self, elapsed: Fraction) {
 pub fn apply(edit props: [PropState], action: Action) {
   claim every id, prop in props {
     prop.is_uneven_candle() == (old props)[id].is_uneven_candle()
+  }
+
+  claim if succeeds { has_effect(action, old props, props) }
+
+  // An action is only called a guess or a mistake if there's no sound way to do it.
+  claim if fails Guess(_) or fails Mistake(_) {
+    every after: List<PropState> { not has_effect(action, old props, after) }
   }
 
   match action {

@@ -123,3 +123,11 @@ pub proof fn equal_values_are_equal(a: Fraction, b: Fraction) {
     has_least_denominator(b, a.numerator, a.denominator)
   }
 }
+
+pub proof fn only_one_has_its_value(a: Fraction) {
+  claim every b: Fraction {
+    if b.grains() == a.grains() { b == a }
+  } by {
+    equal_values_are_equal(a, b)
+  }
+}
