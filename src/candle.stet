@@ -2,7 +2,8 @@
 // which is known however it burns. Only on an even candle is that also a share of its length.
 
 import ./forecast { Forecast }
-import ./fraction { Fraction, Positive, one, zero }
+import ./fraction { Fraction, Positive, one, unit, zero }
+import ./physics { candle_burns_for }
 import ./plan { End, PropId }
 
 // A place on a candle, as a share of its whole length, from the top.
@@ -27,6 +28,9 @@ pub type CandleState {
   pub readonly top: EndState,
   pub readonly bottom: EndState,
 }
+  // No wax is lost or made, and a spent candle has no flame.
+  claim @top.burned.grains() + @wax.grains() + @bottom.burned.grains() == unit()
+  claim @wax.grains() > 0 or (not @top.is_lit and not @bottom.is_lit)
 
 pub fn CandleState.new(candle: Candle) -> CandleState {
   Candle { duration, burn } = candle
@@ -77,14 +81,20 @@ pub fn CandleState.time_until_left(self, wax: Fraction) -> Fraction? {
 }
 
 pub fn CandleState.advance(edit self, elapsed: Fraction) {
-  for end in End.all {
-    if not @state_of(end).is_lit { continue }
-    share = elapsed.over(@duration)
-    @state_of(end).burned = @state_of(end).burned.plus(share)
-    @wax = @wax.minus(share)
-  }
+  claim if succeeds { candle_burns_for(elapsed.grains(), old self, self) }
 
-  if @is_spent() { (@top.is_lit, @bottom.is_lit) = (false, false) }
+  if @flames() == 0 { return }
+
+  share = elapsed.over(@duration)
+  wax = @wax.minus(if @flames() == 2 { share.plus(share) } else { share })
+  (top, bottom) = (@top.after_burning(share, wax), @bottom.after_burning(share, wax))
+  (@top, @wax, @bottom) = (top, wax, bottom)
+}
+
+// A flame goes out when there's no wax left.
+fn EndState.after_burning(self, share: Fraction, wax_left: Fraction) -> EndState {
+  if not @is_lit { return self }
+  EndState { burned: @burned.plus(share), is_lit: not wax_left.is_zero() }
 }
 
 // Returns how long the nearest flame takes to reach a mark, or none if the mark has burned away.

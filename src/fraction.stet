@@ -150,6 +150,7 @@ pub spec fn Fraction.grains(self) -> Int {
   opaque
 
   claim result >= 0 and (result == 0) == (@numerator == 0)
+  claim if @denominator == 1 { result == @numerator * unit() }
 
   proof divides_unit(@denominator)
 

@@ -2,6 +2,7 @@
 
 import ./forecast { Forecast }
 import ./fraction { Fraction, Positive, zero }
+import ./physics { glass_runs_for }
 import ./plan { PropId }
 
 // A sandglass, which starts upright with all its sand at the bottom.
@@ -38,6 +39,8 @@ pub fn GlassState.time_until_left(self, sand: Fraction) -> Fraction? {
 }
 
 pub fn GlassState.advance(edit self, elapsed: Fraction) {
+  claim if succeeds { glass_runs_for(elapsed.grains(), old self, self) }
+
   if not @is_running() { return }
   @above = @above.minus(elapsed)
   @below = @below.plus(elapsed)

@@ -2,6 +2,7 @@
 
 import ./forecast { Forecast }
 import ./fraction { Fraction, Positive, zero }
+import ./physics { jug_drips_for }
 import ./plan { PropId }
 
 pub data Jug {
@@ -36,6 +37,8 @@ pub fn Jug.time_until_left(self, water: Fraction) -> Fraction? {
 }
 
 pub fn Jug.advance(edit self, elapsed: Fraction) {
+  claim if succeeds { jug_drips_for(elapsed.grains(), old self, self) }
+
   if @is_dripping() { @water = @water.minus(@leak.times(elapsed)) }
 }
 

@@ -6,6 +6,7 @@ import ./forecast { Forecast }
 import ./fraction { Fraction, zero }
 import ./glass { Glass, GlassState }
 import ./jug { Jug }
+import ./physics { runs_for }
 import ./plan { Action, Cue, PropId }
 import ./pouring { drain_to, fill_to, pour }
 import ./refusal { Guess, Mistake }
@@ -65,6 +66,7 @@ pub fn PropState.forecasts(self, id: PropId) -> List<Forecast> {
 // Lets time pass, which mustn't go beyond the prop's next event.
 pub fn PropState.advance(edit self, elapsed: Fraction) {
   claim @is_uneven_candle() == (old self).is_uneven_candle()
+  claim if succeeds { runs_for(elapsed.grains(), old self, self) }
 
   match edit self {
     :glass(glass) => glass.advance(elapsed)

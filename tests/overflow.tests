@@ -1,4 +1,4 @@
-import ./helpers { even_candle, glass_of, refusal_of, step, times, when_out, whole }
+import ./helpers { even_candle, glass_of, refusal_of, step, times, uneven_candle, when_out, whole }
 import /src/fraction { Fraction }
 import /src/glass { Glass }
 import /src/jug { Jug }
@@ -29,4 +29,16 @@ test "the wait for a later event has to fit, but only once time has to pass" {
   expect times(props, [step(:now)]) == "0"
   steps = [step(:now, [:flip(1)]), when_out(1)]
   expect refusal_of(props + [glass_of(ages)], steps) == (1, :overflow)
+}
+
+test "two flames take their wax together, so what one alone would leave needn't fit" {
+  instant = Fraction(15, 800_000_000_000_000_002)
+  props = [uneven_candle(15), glass_of(5), glass_of(3), :glass(Glass { duration: instant })]
+  steps = [
+    step(:now, [:light(0, :top), :flip(1)]),
+    when_out(1, [:snuff(0, :top), :light(0, :bottom), :flip(2)]),
+    when_out(2, [:light(0, :top), :flip(3)]),
+    when_out(3),
+  ]
+  expect times(props, steps) == "0 5 8 6400000000000000031/800000000000000002"
 }
