@@ -3,7 +3,9 @@
 
 import ./forecast { Forecast }
 import ./fraction { Fraction, Positive, one, unit, zero }
-import ./physics { candle_burns_for }
+import ./physics {
+  candle_burns_for, foretells, from_bottom, from_nearest_flame, from_top, is_due, loses,
+}
 import ./plan { End, PropId }
 
 // A place on a candle, as a share of its whole length, from the top.
@@ -59,11 +61,24 @@ pub fn CandleState.light(edit self, end: End) {
 pub fn CandleState.snuff(edit self, end: End) { @state_of(end).is_lit = false }
 
 pub fn CandleState.forecasts(self, id: PropId) -> List<Forecast> {
+  claim if succeeds { foretells(result, id, :candle(self)) }
+
   if @flames() == 0 { return [] }
 
   var forecasts = List<Forecast>()
   if @burn is :even(marks) {
-    for mark in marks {
+    for at, mark in marks {
+      invariant every forecast in forecasts {
+        forecast.event.prop() == id
+          and is_due(forecast.event, :candle(self), forecast.wait.grains())
+      }
+
+      invariant every earlier in marks[..at] {
+        if from_top(self, earlier) > 0 and from_bottom(self, earlier) > 0 {
+          any forecast in forecasts { forecast.event == :reaches_mark(id, earlier) }
+        }
+      }
+
       wait = @time_to_reach(mark) else continue
       forecasts.push(Forecast { event: :reaches_mark(id, mark), wait })
     }
@@ -100,6 +115,13 @@ fn EndState.after_burning(self, share: Fraction, wax_left: Fraction) -> EndState
 // Returns how long the nearest flame takes to reach a mark, or none if the mark has burned away.
 fn CandleState.time_to_reach(self, mark: CandleMark) -> Fraction? {
   require @flames() > 0
+  claim if succeeds {
+    (result is not none) == (from_top(self, mark) > 0 and from_bottom(self, mark) > 0)
+  }
+
+  claim if succeeds and result is some(wait) {
+    from_nearest_flame(self, mark) * @duration.grains() == wait.grains() * unit()
+  }
 
   height = one.minus(mark)
   if not @top.burned.is_below(mark) or not @bottom.burned.is_below(height) { return none }
@@ -114,6 +136,7 @@ fn CandleState.time_to_reach(self, mark: CandleMark) -> Fraction? {
 
 fn CandleState.time_to_burn(self, wax: Fraction) -> Fraction {
   require @flames() > 0
+  claim if succeeds { loses(:candle(self), wax.grains(), result.grains()) }
 
   wax.over(Fraction(@flames(), 1)).times(@duration)
 }

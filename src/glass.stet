@@ -2,7 +2,7 @@
 
 import ./forecast { Forecast }
 import ./fraction { Fraction, Positive, zero }
-import ./physics { glass_runs_for }
+import ./physics { foretells, glass_runs_for }
 import ./plan { PropId }
 
 // A sandglass, which starts upright with all its sand at the bottom.
@@ -30,6 +30,8 @@ pub fn GlassState.lay_down(edit self) { @is_upright = false }
 pub fn GlassState.stand_up(edit self) { @is_upright = true }
 
 pub fn GlassState.forecasts(self, id: PropId) -> List<Forecast> {
+  claim foretells(result, id, :glass(self))
+
   if @is_running() { [Forecast { event: :runs_out(id), wait: @above }] } else { [] }
 }
 

@@ -2,7 +2,7 @@
 
 import ./forecast { Forecast }
 import ./fraction { Fraction, Positive, zero }
-import ./physics { jug_drips_for }
+import ./physics { foretells, is_due, jug_drips_for }
 import ./plan { PropId }
 
 pub data Jug {
@@ -18,10 +18,22 @@ pub data Jug {
     marks.all(mark => not capacity.is_below(mark)), "a jug's mark can't be above its brim"
 
 pub fn Jug.forecasts(self, id: PropId) -> List<Forecast> {
+  claim if succeeds { foretells(result, id, :jug(self)) }
+
   if not @is_dripping() { return [] }
 
   var forecasts = List<Forecast>()
-  for mark in @marks {
+  for at, mark in @marks {
+    invariant every forecast in forecasts {
+      forecast.event.prop() == id and is_due(forecast.event, :jug(self), forecast.wait.grains())
+    }
+
+    invariant every earlier in @marks[..at] {
+      if earlier.grains() < @water.grains() {
+        any forecast in forecasts { forecast.event == :reaches_mark(id, earlier) }
+      }
+    }
+
     if mark.is_below(@water) {
       forecasts.push(Forecast { event: :reaches_mark(id, mark), wait: @time_to_fall_to(mark) })
     }

@@ -3,9 +3,11 @@
 
 import ./candle { CandleState, EndState }
 import ./effects { is_same_jug }
-import ./fraction { unit }
+import ./forecast { Forecast }
+import ./fraction { Fraction, unit }
 import ./glass { GlassState }
 import ./jug { Jug }
+import ./plan { Event, PropId }
 import ./props { PropState }
 
 // In `elapsed`, the prop goes from `before` to `after` at its own steady rate. No amount is below
@@ -56,4 +58,110 @@ pub spec fn amount_in(prop: PropState) -> Int {
     :candle(candle) => candle.wax.grains()
     :jug(jug) => jug.water.grains()
   }
+}
+
+// The mark is under water, or has wax on both sides.
+pub spec fn covers(prop: PropState, mark: Fraction) -> Bool {
+  match prop {
+    :glass(_) => false
+    :candle(candle) => candle.burn is :even(marks)
+      and (any listed in marks { listed == mark })
+      and from_top(candle, mark) > 0
+      and from_bottom(candle, mark) > 0
+    :jug(jug) => jug.marks.has(mark) and mark.grains() < jug.water.grains()
+  }
+}
+
+// How much wax there is between each end and a mark.
+pub spec fn from_top(candle: CandleState, mark: Fraction) -> Int {
+  mark.grains() - candle.top.burned.grains()
+}
+
+pub spec fn from_bottom(candle: CandleState, mark: Fraction) -> Int {
+  unit() - mark.grains() - candle.bottom.burned.grains()
+}
+
+spec fn has_two_flames(prop: PropState) -> Bool {
+  prop is :candle(candle) and candle.top.is_lit and candle.bottom.is_lit
+}
+
+// The event happens at some point, as its prop goes from `before` to `after`.
+pub spec fn happens(event: Event, before: PropState, after: PropState) -> Bool {
+  opaque
+
+  runs_out = amount_in(before) > 0 and amount_in(after) == 0
+  match event {
+    :runs_out(_) => runs_out
+    :flames_meet(_) => runs_out and has_two_flames(before)
+    :reaches_mark(_, mark) => covers(before, mark) and not covers(after, mark)
+  }
+}
+
+// The prop hasn't gone beyond the event. For running out, `runs_for` already says that.
+pub spec fn has_just_happened(event: Event, prop: PropState) -> Bool {
+  opaque
+
+  :reaches_mark(_, mark) = event else return true
+  match prop {
+    :glass(_) => false
+    :candle(candle) => min(from_top(candle, mark), from_bottom(candle, mark)) == 0
+    :jug(jug) => jug.water.grains() == mark.grains()
+  }
+}
+
+pub spec fn is_moving(prop: PropState) -> Bool {
+  amount_in(prop) > 0 and match prop {
+    :glass(glass) => glass.is_upright
+    :candle(candle) => candle.top.is_lit or candle.bottom.is_lit
+    :jug(jug) => jug.leak.grains() > 0
+  }
+}
+
+// The prop is moving, and takes `wait` to lose `amount`.
+pub spec fn loses(prop: PropState, amount: Int, wait: Int) -> Bool {
+  is_moving(prop) and match prop {
+    :glass(_) => amount == wait
+    :candle(candle) => amount * candle.duration.grains()
+      == (if has_two_flames(prop) { 2 * wait } else { wait }) * unit()
+    :jug(jug) => amount * unit() == jug.leak.grains() * wait
+  }
+}
+
+// The event will happen, if nobody touches the prop.
+pub spec fn is_coming(event: Event, prop: PropState) -> Bool {
+  opaque
+
+  is_moving(prop) and match event {
+    :runs_out(_) => true
+    :flames_meet(_) => has_two_flames(prop)
+    :reaches_mark(_, mark) => covers(prop, mark)
+  }
+}
+
+// It will happen after exactly `wait`.
+pub spec fn is_due(event: Event, prop: PropState, wait: Int) -> Bool {
+  opaque
+
+  if not is_coming(event, prop) { return false }
+  :reaches_mark(_, mark) = event else return loses(prop, amount_in(prop), wait)
+  :candle(candle) = prop else return loses(prop, amount_in(prop) - mark.grains(), wait)
+  from_nearest_flame(candle, mark) * candle.duration.grains() == wait * unit()
+}
+
+pub spec fn from_nearest_flame(candle: CandleState, mark: Fraction) -> Int {
+  if not candle.bottom.is_lit { return from_top(candle, mark) }
+  if not candle.top.is_lit { return from_bottom(candle, mark) }
+  min(from_top(candle, mark), from_bottom(candle, mark))
+}
+
+// The forecasts have every event that's coming to prop `id`, with its true wait, and nothing else.
+pub spec fn foretells(forecasts: [Forecast], id: PropId, prop: PropState) -> Bool {
+  (every forecast in forecasts {
+    forecast.event.prop() == id and is_due(forecast.event, prop, forecast.wait.grains())
+  })
+    and every event: Event {
+      if event.prop() == id and is_coming(event, prop) {
+        any forecast in forecasts { forecast.event == event }
+      }
+    }
 }

@@ -6,7 +6,7 @@ import ./forecast { Forecast }
 import ./fraction { Fraction, zero }
 import ./glass { Glass, GlassState }
 import ./jug { Jug }
-import ./physics { runs_for }
+import ./physics { foretells, runs_for }
 import ./plan { Action, Cue, PropId }
 import ./pouring { drain_to, fill_to, pour }
 import ./refusal { Guess, Mistake }
@@ -56,6 +56,8 @@ pub fn PropState.time_until_left(self, amount: Fraction) -> Fraction? {
 
 // Returns all that will happen to the prop if it's left alone.
 pub fn PropState.forecasts(self, id: PropId) -> List<Forecast> {
+  claim if succeeds { foretells(result, id, self) }
+
   match self {
     :glass(glass) => glass.forecasts(id)
     :candle(candle) => candle.forecasts(id)
