@@ -1,10 +1,12 @@
 // What props do when they're left alone, and what can be seen of it. Only claims use this, and it
 // calls none of the code that it judges. Times and amounts are in grains.
 
+part proofs/physics
+
 import ./candle { CandleState, EndState }
 import ./effects { is_same_jug }
 import ./forecast { Forecast }
-import ./fraction { Fraction, unit }
+import ./fraction { Fraction, Positive, equal_values_are_equal, unit }
 import ./glass { GlassState }
 import ./jug { Jug }
 import ./plan { Event, PropId }
@@ -164,4 +166,33 @@ pub spec fn foretells(forecasts: [Forecast], id: PropId, prop: PropState) -> Boo
         any forecast in forecasts { forecast.event == event }
       }
     }
+}
+
+// The room goes from `before` to `after` in `elapsed`. `events` are just those that happen on the
+// way, and they all happen at the very end.
+pub spec fn time_passes(
+  elapsed: Int,
+  before: [PropState],
+  after: [PropState],
+  events: [Event],
+) -> Bool {
+  opaque
+
+  after.size == before.size
+    and (every id in 0..before.size { runs_for(elapsed, before[id], after[id]) })
+    and every event: Event { is_reported_truly(event, before, after, events) }
+}
+
+pub spec fn is_reported_truly(
+  event: Event,
+  before: [PropState],
+  after: [PropState],
+  events: [Event],
+) -> Bool {
+  id = event.prop()
+  if id < before.size and id < after.size and happens(event, before[id], after[id]) {
+    events.has(event) and has_just_happened(event, after[id])
+  } else {
+    not events.has(event)
+  }
 }

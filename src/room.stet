@@ -3,6 +3,7 @@
 
 import ./forecast { Forecast, events_due, shortest_wait }
 import ./fraction { Fraction, zero }
+import ./physics { foretells_all, runs_for, soonest_come_true, time_passes }
 import ./plan { Action, Cue, Event, PropId }
 import ./props { Prop, PropState, apply, hides_uneven_candles, prop_at, reads_uneven_candle }
 import ./refusal { Guess, Mistake }
@@ -81,17 +82,44 @@ fn Room.wait_until_left(self, id: PropId, amount: Fraction) -> Fraction? {
 // Moves on to the next events, unless that would pass `due`.
 fn Room.advance_toward(edit self, due: Fraction) {
   claim (old @entries).is_prefix_of(@entries)
+  claim if succeeds {
+    time_passes(@now().grains() - (old self).now().grains(), old @props, @props, @present().events)
+  }
 
-  var forecasts = List<Forecast>()
-  for id, prop in @props { forecasts.append(prop.forecasts(id)) }
-
+  forecasts = all_forecasts(@props)
   wait = shortest_wait(forecasts) else fail Guess.nothing_to_see(due)
   time = @now().plus(wait)
   if due.is_below(time) { fail Guess.nothing_to_see(due) }
 
-  for edit prop in @props { prop.advance(wait) }
+  advance_all(edit @props, wait)
   events = events_due(forecasts, wait)
+  proof soonest_come_true(forecasts, wait, old @props, @props, events)
   @entries.push(Entry { time, events, actions: [], left: amounts_left(@props) })
+}
+
+fn all_forecasts(props: [PropState]) -> List<Forecast> {
+  claim if succeeds { foretells_all(result, props) }
+
+  var forecasts = List<Forecast>()
+  for id, prop in props {
+    invariant foretells_all(forecasts, props[..id])
+
+    forecasts.append(prop.forecasts(id))
+  }
+
+  forecasts
+}
+
+fn advance_all(edit props: [PropState], elapsed: Fraction) {
+  claim every id, prop in props {
+    prop.is_uneven_candle() == (old props)[id].is_uneven_candle()
+  }
+
+  claim if succeeds {
+    every id, prop in props { runs_for(elapsed.grains(), (old props)[id], prop) }
+  }
+
+  for edit prop in props { prop.advance(elapsed) }
 }
 
 fn amounts_left(props: [PropState]) -> List<Fraction?> { props.map(prop => prop.left()) }
