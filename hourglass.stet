@@ -5,7 +5,7 @@ import ./src/plan { Step }
 import ./src/props { Prop, hides_uneven_candles, reads_uneven_candle }
 import ./src/refusal { Guess, Mistake, Reason, Refusal }
 import ./src/room { Room }
-import ./src/timeline { Timeline, is_orderly }
+import ./src/timeline { Timeline, carries_on, falls_on, is_orderly, still_falls_on, time_before }
 
 // Plays the steps in order, and returns all that happens up to the last one. Fails at the first
 // step that relies on guessing, can't be done, or overflows.
@@ -20,6 +20,18 @@ export fn play(props: [Prop], steps: [Step]) -> Timeline fails Refusal {
     }
   }
 
+  // Each step falls on its own cue.
+  claim if succeeds {
+    every i, step in steps {
+      falls_on(
+        step.cue,
+        time_before(result.step_times, i),
+        result.step_times[i].grains(),
+        result.entries,
+      )
+    }
+  }
+
   // No step that's accepted goes by an uneven candle's length, and no entry gives it.
   claim if succeeds {
     every step in steps { not reads_uneven_candle(step.cue, props) }
@@ -31,6 +43,13 @@ export fn play(props: [Prop], steps: [Step]) -> Timeline fails Refusal {
 
   var room = Room(props), step_times = List<Fraction>()
   for index, step in steps {
+    invariant step_times.size == index and time_before(step_times, index) == room.now().grains()
+    invariant every time in step_times { time.grains() <= room.now().grains() }
+    invariant every i in 0..index {
+      falls_on(steps[i].cue, time_before(step_times, i), step_times[i].grains(), room.entries)
+    }
+
+    spec earlier = room.entries
     take_step(edit room, step) catch failure {
       reason: Reason = match failure {
         Guess(guess) => :guess(guess)
@@ -41,6 +60,18 @@ export fn play(props: [Prop], steps: [Step]) -> Timeline fails Refusal {
       fail Refusal { step: index, reason }
     }
 
+    prove every i in 0..index {
+      falls_on(steps[i].cue, time_before(step_times, i), step_times[i].grains(), room.entries)
+    } by {
+      still_falls_on(
+        steps[i].cue,
+        time_before(step_times, i),
+        step_times[i].grains(),
+        earlier,
+        room.entries,
+      )
+    }
+
     step_times.push(room.now())
   }
 
@@ -48,6 +79,19 @@ export fn play(props: [Prop], steps: [Step]) -> Timeline fails Refusal {
 }
 
 fn take_step(edit room: Room, step: Step) {
+  claim if succeeds { carries_on(old room.entries, room.entries) }
+  claim if succeeds {
+    falls_on(step.cue, (old room).now().grains(), room.now().grains(), room.entries)
+  }
+
   room.wait_for(step.cue)
+  spec arrived = room.entries
   room.act(step.actions)
+  proof still_falls_on(
+    step.cue,
+    (old room).now().grains(),
+    room.now().grains(),
+    arrived,
+    room.entries,
+  )
 }

@@ -6,7 +6,7 @@ import ./forecast { Forecast }
 import ./fraction { Fraction, zero }
 import ./glass { Glass, GlassState }
 import ./jug { Jug }
-import ./physics { foretells, runs_for }
+import ./physics { amount_in, foretells, loses, runs_for }
 import ./plan { Action, Cue, PropId }
 import ./pouring { drain_to, fill_to, pour }
 import ./refusal { Guess, Mistake }
@@ -37,6 +37,7 @@ pub fn PropState.has_mark(self, mark: Fraction) -> Bool {
 // Returns how much sand, length or water is left, or none for an uneven candle.
 pub fn PropState.left(self) -> Fraction? {
   claim (result is none) == @is_uneven_candle()
+  claim if result is some(amount) { amount.grains() == amount_in(self) }
 
   match self {
     :glass(glass) => glass.above
@@ -47,6 +48,10 @@ pub fn PropState.left(self) -> Fraction? {
 
 // Returns how long it takes for what's left to go down to `amount`, or none if it's standing still.
 pub fn PropState.time_until_left(self, amount: Fraction) -> Fraction? {
+  claim if succeeds and result is some(wait) {
+    loses(self, amount_in(self) - amount.grains(), wait.grains())
+  }
+
   match self {
     :glass(glass) => glass.time_until_left(amount)
     :candle(candle) => candle.time_until_left(amount)

@@ -3,11 +3,14 @@
 
 import ./forecast { Forecast, events_due, shortest_wait }
 import ./fraction { Fraction, zero }
-import ./physics { foretells_all, runs_for, soonest_come_true, time_passes }
+import ./physics {
+  amount_in, foretells_all, happens_when_due, is_coming, is_due, is_reported_truly, keeps_losing,
+  loses, runs_for, soonest_come_true, time_passes,
+}
 import ./plan { Action, Cue, Event, PropId }
 import ./props { Prop, PropState, apply, hides_uneven_candles, prop_at, reads_uneven_candle }
 import ./refusal { Guess, Mistake }
-import ./timeline { Entry, is_orderly }
+import ./timeline { Entry, awaited_event, carries_on, falls_on, is_orderly }
 
 // `setup` is the props as they were given, which the claims refer to.
 pub type Room {
@@ -16,6 +19,9 @@ pub type Room {
   pub readonly entries: List<Entry>,
 }
   claim is_orderly(@entries)
+  claim every entry in @entries {
+    entry.time.grains() <= @entries[@entries.size - 1].time.grains()
+  }
   claim @props.size == @setup.size
     and every id, prop in @props { prop.is_uneven_candle() == @setup[id].burns_unevenly() }
   claim every entry in @entries { hides_uneven_candles(entry.left, @setup) }
@@ -30,6 +36,8 @@ pub fn Room.new(props: [Prop]) -> Room {
 pub fn Room.now(self) -> Fraction { @present().time }
 
 pub fn Room.act(edit self, actions: [Action]) {
+  claim @entries.size == (old @entries).size and carries_on(old @entries, @entries)
+
   for action in actions { apply(edit @props, action) }
 
   edit present = @entries[@entries.size - 1]
@@ -41,14 +49,75 @@ pub fn Room.wait_for(edit self, cue: Cue) {
   claim if succeeds { not reads_uneven_candle(cue, @setup) }
   claim (old @entries).is_prefix_of(@entries)
 
+  claim carries_on(old @entries, @entries)
+  claim if succeeds {
+    falls_on(cue, (old self).now().grains(), @now().grains(), @entries)
+  }
+
+  claim if succeeds { @is_waiting_for(cue, 0) }
+
   due = @time_of(cue) else fail Mistake.never_comes
-  while @now().is_below(due) { @advance_toward(due) }
+  spec began = @now().grains()
+  while @now().is_below(due) {
+    invariant began <= @now().grains() <= due.grains() and carries_on(old @entries, @entries)
+    invariant @is_waiting_for(cue, due.grains() - @now().grains())
+    invariant if awaited_event(cue) is some(event) {
+      every entry in @entries {
+        if began < entry.time.grains() < due.grains() { not entry.events.has(event) }
+      }
+    }
+
+    spec earlier = self
+    @advance_toward(due)
+    proof draws_nearer(cue, earlier, self, due.grains())
+  }
+}
+
+// If the cue goes by a prop, it comes after exactly `wait`.
+spec fn Room.is_waiting_for(self, cue: Cue, wait: Int) -> Bool {
+  opaque
+
+  if awaited_event(cue) is some(event) {
+    id = event.prop()
+    return id < @props.size
+      and if wait == 0 { @present().events.has(event) } else { is_due(event, @props[id], wait) }
+  }
+
+  :left(id, amount) = cue else return true
+  if id >= @props.size { return false }
+  excess = amount_in(@props[id]) - amount.grains()
+  if wait == 0 { excess == 0 } else { loses(@props[id], excess, wait) }
+}
+
+proof fn draws_nearer(cue: Cue, earlier: Room, room: Room, due: Int) {
+  spec elapsed = room.now().grains() - earlier.now().grains()
+  spec wait = due - earlier.now().grains()
+
+  require earlier.is_waiting_for(cue, wait), 0 < elapsed <= wait
+  require time_passes(elapsed, earlier.props, room.props, room.present().events)
+
+  claim room.is_waiting_for(cue, due - room.now().grains())
+  claim if awaited_event(cue) is some(event) and elapsed < wait {
+    not room.present().events.has(event)
+  }
+
+  if awaited_event(cue) is some(event) {
+    happens_when_due(event, earlier.props[event.prop()], room.props[event.prop()], elapsed, wait)
+    prove is_reported_truly(event, earlier.props, room.props, room.present().events)
+  } else if cue is :left(id, amount) {
+    excess = amount_in(earlier.props[id]) - amount.grains()
+    keeps_losing(earlier.props[id], room.props[id], excess, elapsed, wait)
+  }
 }
 
 fn Room.present(self) -> read Entry { @entries[@entries.size - 1] }
 
 // Returns when the cue comes, whether or not anyone could tell that it had.
 fn Room.time_of(self, cue: Cue) -> Fraction? {
+  claim if succeeds and result is some(due) {
+    due.grains() >= @now().grains() and @is_waiting_for(cue, due.grains() - @now().grains())
+  }
+
   match cue {
     :now => @now()
     :on(event) => @now().plus(try @wait_until(event))
@@ -82,6 +151,8 @@ fn Room.wait_until_left(self, id: PropId, amount: Fraction) -> Fraction? {
 // Moves on to the next events, unless that would pass `due`.
 fn Room.advance_toward(edit self, due: Fraction) {
   claim (old @entries).is_prefix_of(@entries)
+  claim if succeeds { @entries == old @entries + [@present()] } else { @entries == old @entries }
+  claim if succeeds { (old self).now().grains() < @now().grains() <= due.grains() }
   claim if succeeds {
     time_passes(@now().grains() - (old self).now().grains(), old @props, @props, @present().events)
   }

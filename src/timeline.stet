@@ -1,7 +1,7 @@
 // What happened when a plan was played out.
 
 import ./fraction { Fraction }
-import ./plan { Action, Event }
+import ./plan { Action, Cue, Event }
 
 // All that happened at one time.
 pub data Entry {
@@ -27,4 +27,53 @@ pub spec fn is_orderly(entries: [Entry]) -> Bool {
   entries.size > 0 and entries[0].time.is_zero() and every i in 1..entries.size {
     entries[i - 1].time.is_below(entries[i].time) and entries[i].events.size > 0
   }
+}
+
+// Returns the event that a cue waits for. Having nothing left is running out.
+pub spec fn awaited_event(cue: Cue) -> Event? {
+  if cue is :left(id, amount) and amount.numerator == 0 { return Event.runs_out(id) }
+  if cue is :on(event) { event } else { none }
+}
+
+// `time` is when the cue says, after a step at `previous`. For an event, that's a time when it's
+// seen, and it isn't seen in between.
+pub spec fn falls_on(cue: Cue, previous: Int, time: Int, entries: [Entry]) -> Bool {
+  opaque
+
+  if time < previous { return false }
+  if awaited_event(cue) is some(event) {
+    return (any entry in entries { entry.time.grains() == time and entry.events.has(event) })
+      and every entry in entries {
+        if previous < entry.time.grains() < time { not entry.events.has(event) }
+      }
+  }
+
+  match cue {
+    :now => time == previous
+    :at(stated) => time == stated.grains()
+    :after(wait) => time == previous + wait.grains()
+    else => true
+  }
+}
+
+// Returns the time of the step before this one, or else the start.
+pub spec fn time_before(step_times: [Fraction], index: Int) -> Int {
+  if 1 <= index <= step_times.size { step_times[index - 1].grains() } else { 0 }
+}
+
+// `later` has the same times and events as `entries`, and any more come after them.
+pub spec fn carries_on(entries: [Entry], later: [Entry]) -> Bool {
+  0 < entries.size <= later.size
+    and (every i, entry in entries {
+      later[i].time == entry.time and later[i].events == entry.events
+    })
+    and every i in entries.size..later.size {
+      later[i].time.grains() > entries[entries.size - 1].time.grains()
+    }
+}
+
+pub proof fn still_falls_on(cue: Cue, previous: Int, time: Int, entries: [Entry], later: [Entry]) {
+  require carries_on(entries, later), time <= entries[entries.size - 1].time.grains()
+  require falls_on(cue, previous, time, entries)
+  claim falls_on(cue, previous, time, later)
 }
