@@ -5,12 +5,18 @@ import ./src/plan { Step }
 import ./src/props { Prop, hides_uneven_candles, reads_uneven_candle }
 import ./src/refusal { Guess, Mistake, Reason, Refusal }
 import ./src/room { Room }
+import ./src/scenes { Scene, is_true_account }
 import ./src/timeline { Timeline, carries_on, falls_on, is_orderly, still_falls_on, time_before }
 
 // Plays the steps in order, and returns all that happens up to the last one. Fails at the first
 // step that relies on guessing, can't be done, or overflows.
 export fn play(props: [Prop], steps: [Step]) -> Timeline fails Refusal {
   claim if succeeds { is_orderly(result.entries) }
+
+  // It has every event, at its true time, and nothing else. Each amount in it is right.
+  claim if succeeds {
+    any scenes: List<Scene> { is_true_account(result.entries, scenes, props) }
+  }
 
   // Every step is taken, and each at the start or when something is seen.
   claim if succeeds { result.step_times.size == steps.size }
@@ -43,6 +49,7 @@ export fn play(props: [Prop], steps: [Step]) -> Timeline fails Refusal {
 
   var room = Room(props), step_times = List<Fraction>()
   for index, step in steps {
+    invariant room.is_true()
     invariant step_times.size == index and time_before(step_times, index) == room.now().grains()
     invariant every time in step_times { time.grains() <= room.now().grains() }
     invariant every i in 0..index {
@@ -80,6 +87,7 @@ export fn play(props: [Prop], steps: [Step]) -> Timeline fails Refusal {
 
 fn take_step(edit room: Room, step: Step) {
   claim if succeeds { carries_on(old room.entries, room.entries) }
+  claim if succeeds and (old room).is_true() { room.is_true() }
   claim if succeeds {
     falls_on(step.cue, (old room).now().grains(), room.now().grains(), room.entries)
   }

@@ -10,6 +10,7 @@ import ./physics { amount_in, foretells, loses, runs_for }
 import ./plan { Action, Cue, PropId }
 import ./pouring { drain_to, fill_to, pour }
 import ./refusal { Guess, Mistake }
+import ./scenes { starts_as }
 
 // A prop as it is at the start.
 pub type Prop = glass(Glass) | candle(Candle) | jug(Jug)
@@ -17,6 +18,8 @@ pub type Prop = glass(Glass) | candle(Candle) | jug(Jug)
 pub type PropState = glass(GlassState) | candle(CandleState) | jug(Jug)
 
 pub fn PropState.new(prop: Prop) -> PropState {
+  claim starts_as(prop, result)
+
   match prop {
     :glass(glass) => :glass(GlassState(glass))
     :candle(candle) => :candle(CandleState(candle))

@@ -10,13 +10,15 @@ import ./physics {
 import ./plan { Action, Cue, Event, PropId }
 import ./props { Prop, PropState, apply, hides_uneven_candles, prop_at, reads_uneven_candle }
 import ./refusal { Guess, Mistake }
+import ./scenes { Scene, has_effects, is_acted_out, is_true_account }
 import ./timeline { Entry, awaited_event, carries_on, falls_on, is_orderly }
 
-// `setup` is the props as they were given, which the claims refer to.
+// `setup` is the props as they were given. It and `scenes` are there for the claims to refer to.
 pub type Room {
   pub readonly setup: List<Prop>,
   props: List<PropState>,
   pub readonly entries: List<Entry>,
+  pub readonly scenes: ProofOnly<List<Scene>>,
 }
   claim is_orderly(@entries)
   claim every entry in @entries {
@@ -27,10 +29,24 @@ pub type Room {
   claim every entry in @entries { hides_uneven_candles(entry.left, @setup) }
   claim every method { @setup == old @setup }
 
+// This isn't a claim on the type, since a step that's refused can leave the room halfway changed.
+pub spec fn Room.is_true(self) -> Bool {
+  is_true_account(@entries, @scenes, @setup)
+    and @scenes.size == @entries.size
+    and @scenes[@scenes.size - 1].last() == @props
+}
+
 pub fn Room.new(props: [Prop]) -> Room {
+  claim result.is_true()
+
   states = props.map(prop => PropState(prop))
   start = Entry { time: zero, events: [], actions: [], left: amounts_left(states) }
-  Room { setup: props, props: states, entries: [start] }
+  Room {
+    setup: props,
+    props: states,
+    entries: [start],
+    scenes: proof_only([Scene { layouts: [states] }]),
+  }
 }
 
 pub fn Room.now(self) -> Fraction { @present().time }
@@ -38,11 +54,25 @@ pub fn Room.now(self) -> Fraction { @present().time }
 pub fn Room.act(edit self, actions: [Action]) {
   claim @entries.size == (old @entries).size and carries_on(old @entries, @entries)
 
-  for action in actions { apply(edit @props, action) }
+  claim if succeeds and (old self).is_true() { @is_true() }
+
+  spec earlier = @scenes.last() else Scene { layouts: [] }
+  spec var scene = earlier
+  for at, action in actions {
+    invariant earlier.layouts.is_prefix_of(scene.layouts)
+    invariant if (old self).is_true() {
+      has_effects(@entries[@entries.size - 1].actions + actions[..at], scene)
+        and scene.last() == @props
+    }
+
+    apply(edit @props, action)
+    spec scene = Scene { layouts: scene.layouts + [@props] }
+  }
 
   edit present = @entries[@entries.size - 1]
   present.actions.extend(actions)
   present.left = amounts_left(@props)
+  @scenes = proof_only(@scenes[..max(@scenes.size - 1, 0)] + [scene])
 }
 
 pub fn Room.wait_for(edit self, cue: Cue) {
@@ -55,11 +85,13 @@ pub fn Room.wait_for(edit self, cue: Cue) {
   }
 
   claim if succeeds { @is_waiting_for(cue, 0) }
+  claim if succeeds and (old self).is_true() { @is_true() }
 
   due = @time_of(cue) else fail Mistake.never_comes
   spec began = @now().grains()
   while @now().is_below(due) {
     invariant began <= @now().grains() <= due.grains() and carries_on(old @entries, @entries)
+    invariant if (old self).is_true() { @is_true() }
     invariant @is_waiting_for(cue, due.grains() - @now().grains())
     invariant if awaited_event(cue) is some(event) {
       every entry in @entries {
@@ -157,6 +189,8 @@ fn Room.advance_toward(edit self, due: Fraction) {
     time_passes(@now().grains() - (old self).now().grains(), old @props, @props, @present().events)
   }
 
+  claim if succeeds and (old self).is_true() { @is_true() }
+
   forecasts = all_forecasts(@props)
   wait = shortest_wait(forecasts) else fail Guess.nothing_to_see(due)
   time = @now().plus(wait)
@@ -166,6 +200,7 @@ fn Room.advance_toward(edit self, due: Fraction) {
   events = events_due(forecasts, wait)
   proof soonest_come_true(forecasts, wait, old @props, @props, events)
   @entries.push(Entry { time, events, actions: [], left: amounts_left(@props) })
+  @scenes = proof_only(@scenes + [Scene { layouts: [@props] }])
 }
 
 fn all_forecasts(props: [PropState]) -> List<Forecast> {
