@@ -1,12 +1,16 @@
 // Plays out timing puzzles with sandglasses, candles and leaky jugs, in exact fractions.
 
+part src/proofs/steps
+
 import ./src/fraction { Fraction, Overflow }
 import ./src/plan { Step }
 import ./src/props { Prop, hides_uneven_candles, reads_uneven_candle }
 import ./src/refusal { Guess, Mistake, Reason, Refusal }
 import ./src/room { Room }
 import ./src/scenes { Scene, is_true_account }
-import ./src/timeline { Timeline, carries_on, falls_on, is_orderly, still_falls_on, time_before }
+import ./src/timeline {
+  Timeline, all_fall_on_cue, has_their_actions, is_orderly, still_falls_on, time_before,
+}
 
 // Plays the steps in order, and returns all that happens up to the last one. Fails at the first
 // step that relies on guessing, can't be done, or overflows.
@@ -26,17 +30,15 @@ export fn play(props: [Prop], steps: [Step]) -> Timeline fails Refusal {
     }
   }
 
-  // Each step falls on its own cue.
+  // Each step falls on its own cue, and the timeline ends with the last one.
+  claim if succeeds { all_fall_on_cue(steps, result.step_times, result.entries) }
   claim if succeeds {
-    every i, step in steps {
-      falls_on(
-        step.cue,
-        time_before(result.step_times, i),
-        result.step_times[i].grains(),
-        result.entries,
-      )
-    }
+    result.entries[result.entries.size - 1].time.grains()
+      == time_before(result.step_times, steps.size)
   }
+
+  // Each entry has the actions of the steps at its time, in order, and no others.
+  claim if succeeds { has_their_actions(result.entries, steps, result.step_times) }
 
   // No step that's accepted goes by an uneven candle's length, and no entry gives it.
   claim if succeeds {
@@ -49,14 +51,9 @@ export fn play(props: [Prop], steps: [Step]) -> Timeline fails Refusal {
 
   var room = Room(props), step_times = List<Fraction>()
   for index, step in steps {
-    invariant room.is_true()
-    invariant step_times.size == index and time_before(step_times, index) == room.now().grains()
-    invariant every time in step_times { time.grains() <= room.now().grains() }
-    invariant every i in 0..index {
-      falls_on(steps[i].cue, time_before(step_times, i), step_times[i].grains(), room.entries)
-    }
+    invariant is_played(steps[..index], step_times, room)
 
-    spec earlier = room.entries
+    spec before = room
     take_step(edit room, step) catch failure {
       reason: Reason = match failure {
         Guess(guess) => :guess(guess)
@@ -67,18 +64,7 @@ export fn play(props: [Prop], steps: [Step]) -> Timeline fails Refusal {
       fail Refusal { step: index, reason }
     }
 
-    prove every i in 0..index {
-      falls_on(steps[i].cue, time_before(step_times, i), step_times[i].grains(), room.entries)
-    } by {
-      still_falls_on(
-        steps[i].cue,
-        time_before(step_times, i),
-        step_times[i].grains(),
-        earlier,
-        room.entries,
-      )
-    }
-
+    proof one_more_step(steps[..index], step_times, step, before, room)
     step_times.push(room.now())
   }
 
@@ -86,11 +72,7 @@ export fn play(props: [Prop], steps: [Step]) -> Timeline fails Refusal {
 }
 
 fn take_step(edit room: Room, step: Step) {
-  claim if succeeds { carries_on(old room.entries, room.entries) }
-  claim if succeeds and (old room).is_true() { room.is_true() }
-  claim if succeeds {
-    falls_on(step.cue, (old room).now().grains(), room.now().grains(), room.entries)
-  }
+  claim if succeeds and (old room).is_true() { is_taken(step, old room, room) }
 
   room.wait_for(step.cue)
   spec arrived = room.entries

@@ -11,7 +11,7 @@ import ./plan { Action, Cue, Event, PropId }
 import ./props { Prop, PropState, apply, hides_uneven_candles, prop_at, reads_uneven_candle }
 import ./refusal { Guess, Mistake }
 import ./scenes { Scene, has_effects, is_acted_out, is_true_account }
-import ./timeline { Entry, awaited_event, carries_on, falls_on, is_orderly }
+import ./timeline { Entry, adds_actions, awaited_event, carries_on, falls_on, is_orderly }
 
 // `setup` is the props as they were given. It and `scenes` are there for the claims to refer to.
 pub type Room {
@@ -21,8 +21,8 @@ pub type Room {
   pub readonly scenes: ProofOnly<List<Scene>>,
 }
   claim is_orderly(@entries)
-  claim every entry in @entries {
-    entry.time.grains() <= @entries[@entries.size - 1].time.grains()
+  claim every i in 0..@entries.size - 1 {
+    @entries[i].time.grains() < @entries[@entries.size - 1].time.grains()
   }
   claim @props.size == @setup.size
     and every id, prop in @props { prop.is_uneven_candle() == @setup[id].burns_unevenly() }
@@ -53,7 +53,7 @@ pub fn Room.now(self) -> Fraction { @present().time }
 
 pub fn Room.act(edit self, actions: [Action]) {
   claim @entries.size == (old @entries).size and carries_on(old @entries, @entries)
-
+  claim if succeeds { adds_actions(actions, old @entries, @entries) }
   claim if succeeds and (old self).is_true() { @is_true() }
 
   spec earlier = @scenes.last() else Scene { layouts: [] }
@@ -78,8 +78,7 @@ pub fn Room.act(edit self, actions: [Action]) {
 pub fn Room.wait_for(edit self, cue: Cue) {
   claim if succeeds { not reads_uneven_candle(cue, @setup) }
   claim (old @entries).is_prefix_of(@entries)
-
-  claim carries_on(old @entries, @entries)
+  claim carries_on(old @entries, @entries) and adds_actions([], old @entries, @entries)
   claim if succeeds {
     falls_on(cue, (old self).now().grains(), @now().grains(), @entries)
   }
@@ -92,6 +91,7 @@ pub fn Room.wait_for(edit self, cue: Cue) {
   while @now().is_below(due) {
     invariant began <= @now().grains() <= due.grains() and carries_on(old @entries, @entries)
     invariant if (old self).is_true() { @is_true() }
+    invariant adds_actions([], old @entries, @entries)
     invariant @is_waiting_for(cue, due.grains() - @now().grains())
     invariant if awaited_event(cue) is some(event) {
       every entry in @entries {
@@ -184,6 +184,7 @@ fn Room.wait_until_left(self, id: PropId, amount: Fraction) -> Fraction? {
 fn Room.advance_toward(edit self, due: Fraction) {
   claim (old @entries).is_prefix_of(@entries)
   claim if succeeds { @entries == old @entries + [@present()] } else { @entries == old @entries }
+  claim if succeeds { @present().actions.size == 0 }
   claim if succeeds { (old self).now().grains() < @now().grains() <= due.grains() }
   claim if succeeds {
     time_passes(@now().grains() - (old self).now().grains(), old @props, @props, @present().events)

@@ -1,7 +1,7 @@
 // What happened when a plan was played out.
 
 import ./fraction { Fraction }
-import ./plan { Action, Cue, Event }
+import ./plan { Action, Cue, Event, Step }
 
 // All that happened at one time.
 pub data Entry {
@@ -56,6 +56,12 @@ pub spec fn falls_on(cue: Cue, previous: Int, time: Int, entries: [Entry]) -> Bo
   }
 }
 
+pub spec fn all_fall_on_cue(steps: [Step], step_times: [Fraction], entries: [Entry]) -> Bool {
+  step_times.size == steps.size and every i, step in steps {
+    falls_on(step.cue, time_before(step_times, i), step_times[i].grains(), entries)
+  }
+}
+
 // Returns the time of the step before this one, or else the start.
 pub spec fn time_before(step_times: [Fraction], index: Int) -> Int {
   if 1 <= index <= step_times.size { step_times[index - 1].grains() } else { 0 }
@@ -76,4 +82,31 @@ pub proof fn still_falls_on(cue: Cue, previous: Int, time: Int, entries: [Entry]
   require carries_on(entries, later), time <= entries[entries.size - 1].time.grains()
   require falls_on(cue, previous, time, entries)
   claim falls_on(cue, previous, time, later)
+}
+
+// Returns the actions of those steps that fall at `time`, in order.
+pub spec fn actions_at(time: Int, steps: [Step], step_times: [Fraction]) -> [Action] {
+  opaque
+
+  claim if every other in step_times { other.grains() != time } { result.size == 0 }
+
+  if steps.size == 0 or step_times.size != steps.size { return [] }
+  last = steps.size - 1
+  earlier = actions_at(time, steps[..last], step_times[..last])
+  if step_times[last].grains() == time { earlier + steps[last].actions } else { earlier }
+}
+
+pub spec fn has_their_actions(entries: [Entry], steps: [Step], step_times: [Fraction]) -> Bool {
+  every entry in entries {
+    entry.actions == actions_at(entry.time.grains(), steps, step_times)
+  }
+}
+
+// `later` has `actions` at the end of its last entry, and no others that `entries` doesn't have.
+pub spec fn adds_actions(actions: [Action], entries: [Entry], later: [Entry]) -> Bool {
+  every i, entry in later {
+    entry.actions
+      == (if i < entries.size { entries[i].actions } else { [] })
+        + (if i == later.size - 1 { actions } else { [] })
+  }
 }
