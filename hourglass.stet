@@ -7,19 +7,21 @@ import ./src/plan { Step }
 import ./src/props { Prop, hides_uneven_candles, reads_uneven_candle }
 import ./src/refusal { Guess, Mistake, Reason, Refusal }
 import ./src/room { Room }
-import ./src/scenes { Scene, is_true_account }
-import ./src/timeline {
-  Timeline, all_fall_on_cue, has_their_actions, is_orderly, still_falls_on, time_before,
-}
+import ./src/scenes { Scene, all_find_their_cues, is_true_account }
+import ./src/timeline { Timeline, all_fall_on_cue, has_their_actions, is_orderly, time_before }
 
 // Plays the steps in order, and returns all that happens up to the last one. Fails at the first
 // step that relies on guessing, can't be done, or overflows.
 export fn play(props: [Prop], steps: [Step]) -> Timeline fails Refusal {
   claim if succeeds { is_orderly(result.entries) }
 
-  // It has every event, at its true time, and nothing else. Each amount in it is right.
+  // It has every event, at its true time, and nothing else. Each amount in it is right, and so is
+  // each amount that a step waits for.
   claim if succeeds {
-    any scenes: List<Scene> { is_true_account(result.entries, scenes, props) }
+    any scenes: List<Scene> {
+      is_true_account(result.entries, scenes, props)
+        and all_find_their_cues(steps, result.step_times, result.entries, scenes)
+    }
   }
 
   // Every step is taken, and each at the start or when something is seen.
@@ -75,13 +77,7 @@ fn take_step(edit room: Room, step: Step) {
   claim if succeeds and (old room).is_true() { is_taken(step, old room, room) }
 
   room.wait_for(step.cue)
-  spec arrived = room.entries
+  spec arrived = room
   room.act(step.actions)
-  proof still_falls_on(
-    step.cue,
-    (old room).now().grains(),
-    room.now().grains(),
-    arrived,
-    room.entries,
-  )
+  proof takes_step(step, old room, arrived, room)
 }

@@ -10,7 +10,7 @@ import ./physics {
 import ./plan { Action, Cue, Event, PropId }
 import ./props { Prop, PropState, apply, hides_uneven_candles, prop_at, reads_uneven_candle }
 import ./refusal { Guess, Mistake }
-import ./scenes { Scene, has_effects, is_acted_out, is_true_account }
+import ./scenes { Scene, adds_layouts, has_effects, is_true_account, suits }
 import ./timeline { Entry, adds_actions, awaited_event, carries_on, falls_on, is_orderly }
 
 // `setup` is the props as they were given. It and `scenes` are there for the claims to refer to.
@@ -54,7 +54,7 @@ pub fn Room.now(self) -> Fraction { @present().time }
 pub fn Room.act(edit self, actions: [Action]) {
   claim @entries.size == (old @entries).size and carries_on(old @entries, @entries)
   claim if succeeds { adds_actions(actions, old @entries, @entries) }
-  claim if succeeds and (old self).is_true() { @is_true() }
+  claim if succeeds and (old self).is_true() { @is_true() and adds_layouts(old @scenes, @scenes) }
 
   spec earlier = @scenes.last() else Scene { layouts: [] }
   spec var scene = earlier
@@ -83,14 +83,18 @@ pub fn Room.wait_for(edit self, cue: Cue) {
     falls_on(cue, (old self).now().grains(), @now().grains(), @entries)
   }
 
-  claim if succeeds { @is_waiting_for(cue, 0) }
-  claim if succeeds and (old self).is_true() { @is_true() }
+  claim if succeeds {
+    suits(cue, @now().grains() > (old self).now().grains(), @props)
+  }
+
+  claim if succeeds and (old self).is_true() { @is_true() and adds_layouts(old @scenes, @scenes) }
 
   due = @time_of(cue) else fail Mistake.never_comes
   spec began = @now().grains()
   while @now().is_below(due) {
     invariant began <= @now().grains() <= due.grains() and carries_on(old @entries, @entries)
-    invariant if (old self).is_true() { @is_true() }
+    invariant if @now().grains() == began { @props == old @props }
+    invariant if (old self).is_true() { @is_true() and adds_layouts(old @scenes, @scenes) }
     invariant adds_actions([], old @entries, @entries)
     invariant @is_waiting_for(cue, due.grains() - @now().grains())
     invariant if awaited_event(cue) is some(event) {
@@ -150,6 +154,10 @@ fn Room.time_of(self, cue: Cue) -> Fraction? {
     due.grains() >= @now().grains() and @is_waiting_for(cue, due.grains() - @now().grains())
   }
 
+  claim if succeeds and result is some(due) and due.grains() == @now().grains() {
+    suits(cue, false, @props)
+  }
+
   match cue {
     :now => @now()
     :on(event) => @now().plus(try @wait_until(event))
@@ -190,7 +198,7 @@ fn Room.advance_toward(edit self, due: Fraction) {
     time_passes(@now().grains() - (old self).now().grains(), old @props, @props, @present().events)
   }
 
-  claim if succeeds and (old self).is_true() { @is_true() }
+  claim if succeeds and (old self).is_true() { @is_true() and adds_layouts(old @scenes, @scenes) }
 
   forecasts = all_forecasts(@props)
   wait = shortest_wait(forecasts) else fail Guess.nothing_to_see(due)

@@ -2,11 +2,11 @@
 // claim is that there are scenes behind it, which follow from each other by the rules.
 
 import ./effects { has_effect }
-import ./fraction { unit }
-import ./physics { amount_in, time_passes }
-import ./plan { Action }
+import ./fraction { Fraction, unit }
+import ./physics { amount_in, is_coming, time_passes }
+import ./plan { Action, Cue, Step }
 import ./props { Prop, PropState }
-import ./timeline { Entry }
+import ./timeline { Entry, actions_at, awaited_event, time_before }
 
 // The props at the time of one entry: as they're found, and then after each of its actions.
 pub spec data Scene { layouts: List<List<PropState>> }
@@ -75,4 +75,58 @@ pub spec fn gives_amounts(entry: Entry, props: [PropState]) -> Bool {
   entry.left.size == props.size and every id, prop in props {
     if entry.left[id] is some(amount) { amount.grains() == amount_in(prop) }
   }
+}
+
+// Each step finds the props as its cue says, after the actions of the steps before it.
+pub spec fn all_find_their_cues(
+  steps: [Step],
+  step_times: [Fraction],
+  entries: [Entry],
+  scenes: [Scene],
+) -> Bool {
+  step_times.size == steps.size and every i, step in steps {
+    finds_cue(
+      step.cue,
+      time_before(step_times, i),
+      step_times[i].grains(),
+      actions_at(step_times[i].grains(), steps[..i], step_times[..i]).size,
+      entries,
+      scenes,
+    )
+  }
+}
+
+// At `time`, after `done` of that entry's actions, the props suit the cue.
+pub spec fn finds_cue(
+  cue: Cue,
+  previous: Int,
+  time: Int,
+  done: Int,
+  entries: [Entry],
+  scenes: [Scene],
+) -> Bool {
+  opaque
+
+  any i, scene in scenes {
+    i < entries.size
+      and entries[i].time.grains() == time
+      and 0 <= done < scene.layouts.size
+      and suits(cue, time > previous, scene.layouts[done])
+  }
+}
+
+// A prop has just the amount that's waited for. An event that was already seen only counts if it
+// isn't coming again.
+pub spec fn suits(cue: Cue, has_waited: Bool, props: [PropState]) -> Bool {
+  if awaited_event(cue) is some(event) {
+    return event.prop() < props.size and (has_waited or not is_coming(event, props[event.prop()]))
+  }
+
+  :left(id, amount) = cue else return true
+  id < props.size and amount_in(props[id]) == amount.grains()
+}
+
+pub spec fn adds_layouts(scenes: [Scene], later: [Scene]) -> Bool {
+  scenes.size <= later.size
+    and every i, scene in scenes { scene.layouts.is_prefix_of(later[i].layouts) }
 }

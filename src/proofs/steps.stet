@@ -2,7 +2,8 @@
 
 part of hourglass
 
-import /src/timeline { actions_at, adds_actions, carries_on, falls_on }
+import /src/scenes { adds_layouts, finds_cue, is_acted_out, suits }
+import /src/timeline { actions_at, adds_actions, carries_on, falls_on, still_falls_on }
 
 // What `play` claims, of the steps that have been taken.
 spec fn is_played(steps: [Step], step_times: [Fraction], room: Room) -> Bool {
@@ -14,6 +15,7 @@ spec fn is_played(steps: [Step], step_times: [Fraction], room: Room) -> Bool {
     and (every time in step_times { time.grains() <= room.now().grains() })
     and has_their_actions(room.entries, steps, step_times)
     and all_fall_on_cue(steps, step_times, room.entries)
+    and all_find_their_cues(steps, step_times, room.entries, room.scenes)
 }
 
 // What `take_step` does to the room.
@@ -22,6 +24,40 @@ spec fn is_taken(step: Step, before: Room, after: Room) -> Bool {
     and carries_on(before.entries, after.entries)
     and adds_actions(step.actions, before.entries, after.entries)
     and falls_on(step.cue, before.now().grains(), after.now().grains(), after.entries)
+    and adds_layouts(before.scenes, after.scenes)
+    and finds_cue(
+      step.cue,
+      before.now().grains(),
+      after.now().grains(),
+      after.entries[after.entries.size - 1].actions.size - step.actions.size,
+      after.entries,
+      after.scenes,
+    )
+}
+
+// What held when the cue came still holds after the step's actions.
+proof fn takes_step(step: Step, before: Room, arrived: Room, after: Room) {
+  spec previous = before.now().grains()
+  spec time = arrived.now().grains()
+  spec last = arrived.entries.size - 1
+  spec done = arrived.entries[last].actions.size
+
+  require carries_on(arrived.entries, after.entries), after.entries.size == arrived.entries.size
+
+  claim if falls_on(step.cue, previous, time, arrived.entries) {
+    falls_on(step.cue, previous, time, after.entries)
+  }
+
+  claim if arrived.is_true()
+      and adds_layouts(arrived.scenes, after.scenes)
+      and suits(step.cue, time > previous, arrived.scenes[last].last()) {
+    finds_cue(step.cue, previous, time, done, after.entries, after.scenes)
+  }
+
+  if arrived.is_true() and adds_layouts(arrived.scenes, after.scenes) {
+    prove is_acted_out(arrived.entries[last], arrived.scenes[last])
+    prove after.scenes[last].layouts[done] == arrived.scenes[last].last()
+  }
 }
 
 proof fn one_more_step(steps: [Step], times: [Fraction], step: Step, before: Room, after: Room) {
@@ -49,4 +85,32 @@ proof fn one_more_step(steps: [Step], times: [Fraction], step: Step, before: Roo
       after.entries,
     )
   }
+
+  prove every i, earlier in steps {
+    finds_cue(
+      earlier.cue,
+      time_before(all_times, i),
+      all_times[i].grains(),
+      actions_at(all_times[i].grains(), all_steps[..i], all_times[..i]).size,
+      after.entries,
+      after.scenes,
+    )
+  } by {
+    prove all_steps[..i] == steps[..i] and all_times[..i] == times[..i]
+    done = actions_at(times[i].grains(), steps[..i], times[..i]).size
+    still_finds_cue(earlier.cue, time_before(times, i), times[i].grains(), done, before, after)
+  }
+}
+
+proof fn still_finds_cue(
+  cue: plan.Cue,
+  previous: Int,
+  time: Int,
+  done: Int,
+  before: Room,
+  after: Room,
+) {
+  require carries_on(before.entries, after.entries), adds_layouts(before.scenes, after.scenes)
+  require finds_cue(cue, previous, time, done, before.entries, before.scenes)
+  claim finds_cue(cue, previous, time, done, after.entries, after.scenes)
 }
