@@ -31,8 +31,11 @@ pub Overflow is Shown {
 
 // Returns numerator / denominator, in lowest terms.
 export fn Fraction.new(numerator: Numerator, denominator: Denominator) -> Fraction {
+  claim never panics
   claim result.equals_ratio(numerator, denominator)
 
+  proof gcd_is_greatest(numerator, denominator)
+  proof is_in_lowest_terms(numerator, denominator)
   common = numerator.gcd(denominator)
   Fraction { numerator: numerator / common, denominator: denominator / common }
 }
@@ -49,6 +52,10 @@ export fn Fraction.is_below(self, other: Fraction) -> Bool {
 
 export fn Fraction.plus(self, other: Fraction) -> Fraction fails Overflow {
   claim if succeeds { result.is_sum(self, other) }
+  claim if fails {
+    every sum: Fraction { not sum.is_sum(self, other) }
+  }
+
   claim if succeeds and not other.is_zero() { @is_below(result) }
   claim if succeeds { result.grains() == @grains() + other.grains() } by {
     grains_of_sum(result, self, other)
@@ -63,6 +70,10 @@ export fn Fraction.plus(self, other: Fraction) -> Fraction fails Overflow {
 export fn Fraction.minus(self, other: Fraction) -> Fraction fails Overflow {
   require not @is_below(other), "a fraction can't be negative"
   claim if succeeds { result.is_difference(self, other) }
+  claim if fails {
+    every difference: Fraction { not difference.is_difference(self, other) }
+  }
+
   claim if succeeds { result.grains() == @grains() - other.grains() } by {
     grains_of_sum(self, result, other)
   }
@@ -78,6 +89,10 @@ pub fn Fraction.times(self, other: Fraction) -> Fraction fails Overflow {
     result.equals_ratio(@numerator * other.numerator, @denominator * other.denominator)
   }
 
+  claim if fails {
+    is_too_large(@numerator * other.numerator, @denominator * other.denominator)
+  }
+
   claim if succeeds { result.grains() * unit() == @grains() * other.grains() } by {
     grains_of_product(result, self, other)
   }
@@ -90,6 +105,10 @@ pub fn Fraction.over(self, other: Positive) -> Fraction fails Overflow {
     result.equals_ratio(@numerator * other.denominator, @denominator * other.numerator)
   }
 
+  claim if fails {
+    is_too_large(@numerator * other.denominator, @denominator * other.numerator)
+  }
+
   claim if succeeds { result.grains() * other.grains() == @grains() * unit() } by {
     grains_of_product(self, result, other)
   }
@@ -100,7 +119,11 @@ pub fn Fraction.over(self, other: Positive) -> Fraction fails Overflow {
 fn reduce(numerator: i128, denominator: i128) -> Fraction fails Overflow {
   require numerator >= 0, denominator >= 1
   claim if succeeds { result.equals_ratio(numerator, denominator) }
+  claim if fails { is_too_large(numerator, denominator) }
+  claim never panics
 
+  proof reduces_fully(numerator, denominator)
+  proof is_in_lowest_terms(numerator, denominator)
   common = wide_gcd(denominator, numerator)
   Fraction {
     numerator: Int.of(numerator / common) else fail Overflow {},
@@ -111,15 +134,31 @@ fn reduce(numerator: i128, denominator: i128) -> Fraction fails Overflow {
 // Euclid's algorithm, which std only has for 64 bits.
 fn wide_gcd(a: i128, b: i128) -> i128 {
   require a >= 1, b >= 0
-  decreases b
   claim result >= 1 and a % result == 0 and b % result == 0
+  claim result == greatest_divisor(a, b)
 
-  // allow(deep-input): b halves at least every second call, so there are at most 256.
-  if b == 0 { a } else { wide_gcd(b, a % b) }
+  var divisor = a, rest = b
+  while rest > 0 {
+    invariant divisor >= 1
+      and rest >= 0
+      and greatest_divisor(divisor, rest) == greatest_divisor(a, b)
+    decreases rest
+
+    proof euclid_step(divisor, rest)
+    (divisor, rest) = (rest, divisor % rest)
+  }
+
+  proof euclid_step(divisor, 0)
+  divisor
 }
 
 pub spec fn Fraction.equals_ratio(self, numerator: Int, denominator: Int) -> Bool {
   @numerator * denominator == numerator * @denominator
+}
+
+// No Fraction has this value.
+spec fn is_too_large(numerator: Int, denominator: Int) -> Bool {
+  every value: Fraction { not value.equals_ratio(numerator, denominator) }
 }
 
 pub spec fn Fraction.is_sum(self, a: Fraction, b: Fraction) -> Bool {

@@ -99,17 +99,75 @@ spec fn bezout(a: Int, b: Int) -> (Int, Int) {
   (y, x - a / b * y)
 }
 
-proof fn has_least_denominator(a: Fraction, numerator: Int, denominator: Int) {
-  require denominator >= 1, a.equals_ratio(numerator, denominator)
-  claim a.denominator <= denominator
+spec fn greatest_divisor(a: Int, b: Int) -> Int {
+  opaque
 
-  (x, y) = bezout(a.denominator, a.numerator)
-  common = a.denominator * x + a.numerator * y
-  prove a.numerator.gcd(a.denominator) % common == 0
-  prove common == 1
-  multiply_both_sides(common, 1, denominator)
-  multiply_both_sides(a.numerator * denominator, numerator * a.denominator, y)
-  prove denominator == a.denominator * (denominator * x + numerator * y)
+  require a >= 1, b >= 0
+  claim divides_both(result, a, b)
+
+  (x, y) = bezout(a, b)
+  a * x + b * y
+}
+
+proof fn euclid_step(a: Int, b: Int) {
+  require a >= 1, b >= 0
+  claim greatest_divisor(a, b) == if b == 0 { a } else { greatest_divisor(b, a % b) }
+
+  if b > 0 {
+    (x, y) = bezout(b, a % b)
+    prove bezout(a, b) == (y, x - a / b * y)
+    prove a * y + b * (x - a / b * y) == b * x + a % b * y
+  }
+}
+
+proof fn divides_greatest(divisor: Int, a: Int, b: Int) {
+  require a >= 1, b >= 0, divides_both(divisor, a, b)
+  claim divisor <= greatest_divisor(a, b)
+
+  (x, y) = bezout(a, b)
+  multiply_both_sides(a, a / divisor * divisor, x)
+  multiply_both_sides(b, b / divisor * divisor, y)
+  prove greatest_divisor(a, b) == divisor * (a / divisor * x + b / divisor * y)
+}
+
+proof fn gcd_is_greatest(numerator: Numerator, denominator: Denominator) {
+  claim numerator.gcd(denominator) == greatest_divisor(denominator, numerator)
+
+  divides_greatest(numerator.gcd(denominator), denominator, numerator)
+  prove numerator.gcd(denominator) % greatest_divisor(denominator, numerator) == 0
+}
+
+// Dividing a ratio by its greatest divisor leaves it in lowest terms, and no Fraction of that value
+// has smaller parts.
+proof fn reduces_fully(numerator: Int, denominator: Int) {
+  require numerator >= 0, denominator >= 1
+
+  spec common = greatest_divisor(denominator, numerator)
+  spec top = numerator / common
+  spec bottom = denominator / common
+  claim bottom >= 1 and greatest_divisor(bottom, top) == 1
+  claim every a: Fraction {
+    if a.equals_ratio(numerator, denominator) { top <= a.numerator and bottom <= a.denominator }
+  } by {
+    cancel(a.numerator * bottom, top * a.denominator, common)
+    has_least_parts(top, bottom, a.numerator, a.denominator)
+  }
+
+  rest = greatest_divisor(bottom, top)
+  prove denominator == rest * common * (bottom / rest) and numerator == rest * common * (top / rest)
+  divides_greatest(rest * common, denominator, numerator)
+}
+
+proof fn has_least_parts(top: Int, bottom: Int, numerator: Int, denominator: Int) {
+  require top >= 0, bottom >= 1, greatest_divisor(bottom, top) == 1
+  require denominator >= 1, top * denominator == numerator * bottom
+  claim bottom <= denominator and top <= numerator
+
+  (x, y) = bezout(bottom, top)
+  multiply_both_sides(bottom * x + top * y, 1, denominator)
+  multiply_both_sides(top * denominator, numerator * bottom, y)
+  prove denominator == bottom * (denominator * x + numerator * y)
+  prove bottom <= denominator
 }
 
 // So two events that are due at the same time are never taken for two times.
@@ -119,8 +177,10 @@ pub proof fn equal_values_are_equal(a: Fraction, b: Fraction) {
   grains_keep_order(a, b)
   grains_keep_order(b, a)
   if a.grains() == b.grains() {
-    has_least_denominator(a, b.numerator, b.denominator)
-    has_least_denominator(b, a.numerator, a.denominator)
+    gcd_is_greatest(a.numerator, a.denominator)
+    gcd_is_greatest(b.numerator, b.denominator)
+    has_least_parts(a.numerator, a.denominator, b.numerator, b.denominator)
+    has_least_parts(b.numerator, b.denominator, a.numerator, a.denominator)
   }
 }
 
@@ -130,4 +190,17 @@ pub proof fn only_one_has_its_value(a: Fraction) {
   } by {
     equal_values_are_equal(a, b)
   }
+}
+
+// The reduced ratio meets Fraction's `where`, if it fits.
+proof fn is_in_lowest_terms(numerator: Int, denominator: Int) {
+  require numerator >= 0, denominator >= 1
+
+  spec common = greatest_divisor(denominator, numerator)
+  spec top = numerator / common
+  spec bottom = denominator / common
+  claim if top <= Int.max_value() and bottom <= Int.max_value() { top.gcd(bottom) == 1 }
+
+  reduces_fully(numerator, denominator)
+  if top <= Int.max_value() and bottom <= Int.max_value() { gcd_is_greatest(top, bottom) }
 }
