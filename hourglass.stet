@@ -13,6 +13,8 @@ import ./src/timeline { Timeline, all_fall_on_cue, has_their_actions, is_orderly
 // Plays the steps in order, and returns all that happens up to the last one. Fails at the first
 // step that relies on guessing, can't be done, or overflows.
 export fn play(props: [Prop], steps: [Step]) -> Timeline fails Refusal {
+  claim never panics
+  claim terminates
   claim if succeeds { is_orderly(result.entries) }
 
   // It has every event, at its true time, and nothing else. Each amount in it is right, and so is

@@ -4,7 +4,7 @@
 import ./forecast { Forecast }
 import ./fraction { Fraction, Positive, one, unit, zero }
 import ./physics {
-  candle_burns_for, foretells, from_bottom, from_nearest_flame, from_top, is_due, loses,
+  lasts_for, candle_burns_for, foretells, from_bottom, from_nearest_flame, from_top, is_due, loses,
 }
 import ./plan { End, PropId }
 
@@ -92,15 +92,20 @@ pub fn CandleState.forecasts(self, id: PropId) -> List<Forecast> {
 
 // Returns how long it takes to get down to this much wax, or none if it isn't lit.
 pub fn CandleState.time_until_left(self, wax: Fraction) -> Fraction? {
+  require wax.is_below(@wax)
+
   if @flames() > 0 { @time_to_burn(@wax.minus(wax)) } else { none }
 }
 
 pub fn CandleState.advance(edit self, elapsed: Fraction) {
+  proved require lasts_for(elapsed.grains(), :candle(self))
   claim if succeeds { candle_burns_for(elapsed.grains(), old self, self) }
 
   if @flames() == 0 { return }
 
   share = elapsed.over(@duration)
+  prove @flames() * share.grains() * @duration.grains() <= @wax.grains() * @duration.grains()
+  prove @flames() * share.grains() <= @wax.grains()
   wax = @wax.minus(if @flames() == 2 { share.plus(share) } else { share })
   (top, bottom) = (@top.after_burning(share, wax), @bottom.after_burning(share, wax))
   (@top, @wax, @bottom) = (top, wax, bottom)

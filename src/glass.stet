@@ -2,7 +2,7 @@
 
 import ./forecast { Forecast }
 import ./fraction { Fraction, Positive, zero }
-import ./physics { foretells, glass_runs_for }
+import ./physics { lasts_for, foretells, glass_runs_for }
 import ./plan { PropId }
 
 // A sandglass, which starts upright with all its sand at the bottom.
@@ -37,10 +37,13 @@ pub fn GlassState.forecasts(self, id: PropId) -> List<Forecast> {
 
 // Returns how long it takes to get down to this much sand, or none if it isn't running.
 pub fn GlassState.time_until_left(self, sand: Fraction) -> Fraction? {
+  require sand.is_below(@above)
+
   if @is_running() { @above.minus(sand) } else { none }
 }
 
 pub fn GlassState.advance(edit self, elapsed: Fraction) {
+  proved require lasts_for(elapsed.grains(), :glass(self))
   claim if succeeds { glass_runs_for(elapsed.grains(), old self, self) }
 
   if not @is_running() { return }

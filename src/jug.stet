@@ -2,7 +2,7 @@
 
 import ./forecast { Forecast }
 import ./fraction { Fraction, Positive, zero }
-import ./physics { foretells, is_due, jug_drips_for }
+import ./physics { lasts_for, foretells, is_due, jug_drips_for }
 import ./plan { PropId }
 
 pub data Jug {
@@ -45,10 +45,13 @@ pub fn Jug.forecasts(self, id: PropId) -> List<Forecast> {
 
 // Returns how long it takes to get down to this much water, or none if it isn't dripping.
 pub fn Jug.time_until_left(self, water: Fraction) -> Fraction? {
+  require water.is_below(@water)
+
   if @is_dripping() { @time_to_fall_to(water) } else { none }
 }
 
 pub fn Jug.advance(edit self, elapsed: Fraction) {
+  proved require lasts_for(elapsed.grains(), :jug(self))
   claim if succeeds { jug_drips_for(elapsed.grains(), old self, self) }
 
   if @is_dripping() { @water = @water.minus(@leak.times(elapsed)) }
@@ -56,4 +59,8 @@ pub fn Jug.advance(edit self, elapsed: Fraction) {
 
 fn Jug.is_dripping(self) -> Bool { not @leak.is_zero() and not @water.is_zero() }
 
-fn Jug.time_to_fall_to(self, level: Fraction) -> Fraction { @water.minus(level).over(@leak) }
+fn Jug.time_to_fall_to(self, level: Fraction) -> Fraction {
+  require @is_dripping(), level.is_below(@water)
+
+  @water.minus(level).over(@leak)
+}

@@ -196,3 +196,13 @@ pub spec fn is_reported_truly(
     not events.has(event)
   }
 }
+
+// The prop doesn't run out before `elapsed` is over.
+pub spec fn lasts_for(elapsed: Int, prop: PropState) -> Bool {
+  not is_moving(prop) or match prop {
+    :glass(glass) => elapsed <= glass.above.grains()
+    :candle(candle) => (if has_two_flames(prop) { 2 * elapsed } else { elapsed }) * unit()
+      <= candle.wax.grains() * candle.duration.grains()
+    :jug(jug) => jug.leak.grains() * elapsed <= jug.water.grains() * unit()
+  }
+}

@@ -6,7 +6,7 @@ import ./forecast { Forecast }
 import ./fraction { Fraction, zero }
 import ./glass { Glass, GlassState }
 import ./jug { Jug }
-import ./physics { amount_in, foretells, loses, runs_for }
+import ./physics { amount_in, foretells, lasts_for, loses, runs_for }
 import ./plan { Action, Cue, PropId }
 import ./pouring { drain_to, fill_to, pour }
 import ./refusal { Guess, Mistake }
@@ -51,6 +51,7 @@ pub fn PropState.left(self) -> Fraction? {
 
 // Returns how long it takes for what's left to go down to `amount`, or none if it's standing still.
 pub fn PropState.time_until_left(self, amount: Fraction) -> Fraction? {
+  proved require amount.grains() < amount_in(self)
   claim if succeeds and result is some(wait) {
     loses(self, amount_in(self) - amount.grains(), wait.grains())
   }
@@ -75,6 +76,7 @@ pub fn PropState.forecasts(self, id: PropId) -> List<Forecast> {
 
 // Lets time pass, which mustn't go beyond the prop's next event.
 pub fn PropState.advance(edit self, elapsed: Fraction) {
+  proved require lasts_for(elapsed.grains(), self)
   claim @is_uneven_candle() == (old self).is_uneven_candle()
   claim if succeeds { runs_for(elapsed.grains(), old self, self) }
 

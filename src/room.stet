@@ -2,10 +2,10 @@
 // event adds an entry, so there's no way to act between events.
 
 import ./forecast { Forecast, events_due, shortest_wait }
-import ./fraction { Fraction, zero }
+import ./fraction { Fraction, equal_values_are_equal, zero }
 import ./physics {
-  amount_in, foretells_all, happens_when_due, is_coming, is_due, is_reported_truly, keeps_losing,
-  loses, runs_for, soonest_come_true, time_passes,
+  all_last_until_soonest, amount_in, lasts_for, foretells_all, happens_when_due, is_coming, is_due,
+  is_reported_truly, keeps_losing, loses, runs_for, soonest_come_true, time_passes,
 }
 import ./plan { Action, Cue, Event, PropId }
 import ./props { Prop, PropState, apply, hides_uneven_candles, prop_at, reads_uneven_candle }
@@ -103,6 +103,8 @@ pub fn Room.wait_for(edit self, cue: Cue) {
       }
     }
 
+    decreases due.grains() - @now().grains()
+
     spec earlier = self
     @advance_toward(due)
     proof draws_nearer(cue, earlier, self, due.grains())
@@ -185,6 +187,7 @@ fn Room.wait_until_left(self, id: PropId, amount: Fraction) -> Fraction? {
   prop = prop_at(@props, id)
   left = prop.left() else fail Guess.uneven_candle(id)
   if left.is_below(amount) { return none }
+  proof equal_values_are_equal(left, amount)
   if left == amount { zero } else { prop.time_until_left(amount) }
 }
 
@@ -205,6 +208,7 @@ fn Room.advance_toward(edit self, due: Fraction) {
   time = @now().plus(wait)
   if due.is_below(time) { fail Guess.nothing_to_see(due) }
 
+  proof all_last_until_soonest(forecasts, wait, @props)
   advance_all(edit @props, wait)
   events = events_due(forecasts, wait)
   proof soonest_come_true(forecasts, wait, old @props, @props, events)
@@ -226,6 +230,7 @@ fn all_forecasts(props: [PropState]) -> List<Forecast> {
 }
 
 fn advance_all(edit props: [PropState], elapsed: Fraction) {
+  proved require every prop in props { lasts_for(elapsed.grains(), prop) }
   claim every id, prop in props {
     prop.is_uneven_candle() == (old props)[id].is_uneven_candle()
   }

@@ -143,3 +143,18 @@ pub proof fn soonest_come_true(
     }
   }
 }
+
+pub proof fn all_last_until_soonest(forecasts: [Forecast], wait: Positive, props: [PropState]) {
+  require foretells_all(forecasts, props)
+  require every forecast in forecasts { forecast.wait.grains() >= wait.grains() }
+  claim every id: PropId {
+    if id < props.size { lasts_for(wait.grains(), props[id]) }
+  } by {
+    if is_moving(props[id]) {
+      prove is_coming(:runs_out(id), props[id])
+      if forecasts.first_where(forecast => forecast.event == :runs_out(id)) is some(forecast) {
+        prove loses(props[id], amount_in(props[id]), forecast.wait.grains())
+      }
+    }
+  }
+}
