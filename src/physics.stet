@@ -206,3 +206,13 @@ pub spec fn lasts_for(elapsed: Int, prop: PropState) -> Bool {
     :jug(jug) => jug.leak.grains() * elapsed <= jug.water.grains() * unit()
   }
 }
+
+// A wait of any length, for a claim to range over.
+pub spec data Wait { grains: Int }
+
+// Something can be seen after exactly `wait`, if nobody touches the props.
+pub spec fn has_event_after(wait: Int, props: [PropState]) -> Bool {
+  any event: Event {
+    event.prop() < props.size and is_due(event, props[event.prop()], wait)
+  }
+}

@@ -6,7 +6,7 @@ import ./forecast { Forecast }
 import ./fraction { Fraction, zero }
 import ./glass { Glass, GlassState }
 import ./jug { Jug }
-import ./physics { amount_in, foretells, lasts_for, loses, runs_for }
+import ./physics { amount_in, foretells, is_moving, lasts_for, loses, runs_for }
 import ./plan { Action, Cue, PropId }
 import ./pouring { drain_to, fill_to, pour }
 import ./refusal { Guess, Mistake }
@@ -55,6 +55,8 @@ pub fn PropState.time_until_left(self, amount: Fraction) -> Fraction? {
   claim if succeeds and result is some(wait) {
     loses(self, amount_in(self) - amount.grains(), wait.grains())
   }
+
+  claim if succeeds { (result is not none) == is_moving(self) }
 
   match self {
     :glass(glass) => glass.time_until_left(amount)

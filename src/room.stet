@@ -2,10 +2,11 @@
 // event adds an entry, so there's no way to act between events.
 
 import ./forecast { Forecast, events_due, shortest_wait }
-import ./fraction { Fraction, equal_values_are_equal, zero }
+import ./fraction { Fraction, Overflow, equal_values_are_equal, zero }
 import ./physics {
-  all_last_until_soonest, amount_in, lasts_for, foretells_all, happens_when_due, is_coming, is_due,
-  is_reported_truly, keeps_losing, loses, runs_for, soonest_come_true, time_passes,
+  Wait, all_last_until_soonest, has_event_after, is_due_once, is_foretold, is_still_due, amount_in,
+  lasts_for, foretells_all, happens_when_due, is_coming, is_due, is_reported_truly, keeps_losing,
+  loses, runs_for, soonest_come_true, time_passes,
 }
 import ./plan { Action, Cue, Event, PropId }
 import ./props { Prop, PropState, apply, hides_uneven_candles, prop_at, reads_uneven_candle }
@@ -89,6 +90,13 @@ pub fn Room.wait_for(edit self, cue: Cue) {
 
   claim if succeeds and (old self).is_true() { @is_true() and adds_layouts(old @scenes, @scenes) }
 
+  // A cue that's still to come is never called a guess or a mistake, if an event falls on it.
+  claim if fails Guess(_) or fails Mistake(_) {
+    every wait: Wait {
+      not ((old self).comes_after(cue, wait.grains) and has_event_after(wait.grains, old @props))
+    }
+  }
+
   due = @time_of(cue) else fail Mistake.never_comes
   spec began = @now().grains()
   while @now().is_below(due) {
@@ -103,11 +111,28 @@ pub fn Room.wait_for(edit self, cue: Cue) {
       }
     }
 
+    invariant if @now().grains() < due.grains()
+        and has_event_after(due.grains() - began, old @props) {
+      has_event_after(due.grains() - @now().grains(), @props)
+    }
+
     decreases due.grains() - @now().grains()
 
     spec earlier = self
     @advance_toward(due)
     proof draws_nearer(cue, earlier, self, due.grains())
+  }
+}
+
+// The cue is still to come, and comes after exactly `wait`.
+spec fn Room.comes_after(self, cue: Cue, wait: Int) -> Bool {
+  opaque
+
+  wait > 0 and @is_waiting_for(cue, wait) and not reads_uneven_candle(cue, @setup) and match cue {
+    :now => false
+    :at(time) => time.grains() == @now().grains() + wait
+    :after(stated) => stated.grains() == wait
+    :on(_) | :left(_, _) => true
   }
 }
 
@@ -160,6 +185,14 @@ fn Room.time_of(self, cue: Cue) -> Fraction? {
     suits(cue, false, @props)
   }
 
+  claim if not fails Overflow(_) {
+    every wait: Wait {
+      if @comes_after(cue, wait.grains) {
+        succeeds and result is some(due) and due.grains() == @now().grains() + wait.grains
+      }
+    }
+  }
+
   match cue {
     :now => @now()
     :on(event) => @now().plus(try @wait_until(event))
@@ -170,6 +203,14 @@ fn Room.time_of(self, cue: Cue) -> Fraction? {
 }
 
 fn Room.wait_until(self, event: Event) -> Fraction? {
+  claim if not fails Overflow(_) and event.prop() < @props.size {
+    every wait: Wait {
+      if is_due(event, @props[event.prop()], wait.grains) {
+        succeeds and result is some(found) and found.grains() == wait.grains
+      }
+    }
+  }
+
   prop = prop_at(@props, event.prop())
   if event is :reaches_mark(id, mark) {
     if prop.is_uneven_candle() { fail Guess.uneven_candle(id) }
@@ -177,11 +218,28 @@ fn Room.wait_until(self, event: Event) -> Fraction? {
   }
 
   forecasts = prop.forecasts(event.prop())
-  if forecasts.first_where(forecast => forecast.event == event) is some(next) { return next.wait }
+  if forecasts.first_where(forecast => forecast.event == event) is some(next) {
+    prove every wait: Wait {
+      if is_due(event, prop, wait.grains) { wait.grains == next.wait.grains() }
+    } by {
+      is_due_once(event, prop, wait.grains, next.wait.grains())
+    }
+
+    return next.wait
+  }
+
   if @present().events.has(event) { zero } else { none }
 }
 
 fn Room.wait_until_left(self, id: PropId, amount: Fraction) -> Fraction? {
+  claim if not fails Overflow(_) {
+    every wait: Wait {
+      if @comes_after(:left(id, amount), wait.grains) {
+        succeeds and result is some(found) and found.grains() == wait.grains
+      }
+    }
+  }
+
   if amount.is_zero() { return @wait_until(:runs_out(id)) }
 
   prop = prop_at(@props, id)
@@ -203,7 +261,15 @@ fn Room.advance_toward(edit self, due: Fraction) {
 
   claim if succeeds and (old self).is_true() { @is_true() and adds_layouts(old @scenes, @scenes) }
 
+  claim if has_event_after(due.grains() - (old self).now().grains(), old @props) {
+    not fails Guess(_)
+      and if succeeds and @now().grains() < due.grains() {
+        has_event_after(due.grains() - @now().grains(), @props)
+      }
+  }
+
   forecasts = all_forecasts(@props)
+  proof is_foretold(forecasts, @props, due.grains() - @now().grains())
   wait = shortest_wait(forecasts) else fail Guess.nothing_to_see(due)
   time = @now().plus(wait)
   if due.is_below(time) { fail Guess.nothing_to_see(due) }
@@ -212,6 +278,7 @@ fn Room.advance_toward(edit self, due: Fraction) {
   advance_all(edit @props, wait)
   events = events_due(forecasts, wait)
   proof soonest_come_true(forecasts, wait, old @props, @props, events)
+  proof is_still_due(due.grains() - (old self).now().grains(), wait.grains(), old @props, @props)
   @entries.push(Entry { time, events, actions: [], left: amounts_left(@props) })
   @scenes = proof_only(@scenes + [Scene { layouts: [@props] }])
 }

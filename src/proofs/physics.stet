@@ -158,3 +158,43 @@ pub proof fn all_last_until_soonest(forecasts: [Forecast], wait: Positive, props
     }
   }
 }
+
+pub proof fn is_due_once(event: Event, prop: PropState, wait: Int, other: Int) {
+  require is_due(event, prop, wait), is_due(event, prop, other)
+  claim wait == other
+}
+
+// An event that's due is among the forecasts, with that wait.
+pub proof fn is_foretold(forecasts: [Forecast], props: [PropState], wait: Int) {
+  require foretells_all(forecasts, props)
+  claim if has_event_after(wait, props) {
+    any forecast in forecasts { forecast.wait.grains() == wait }
+  }
+
+  prove every event: Event {
+    if event.prop() < props.size and is_due(event, props[event.prop()], wait) {
+      any forecast in forecasts { forecast.wait.grains() == wait }
+    }
+  } by {
+    prove is_coming(event, props[event.prop()])
+    if forecasts.first_where(forecast => forecast.event == event) is some(forecast) {
+      is_due_once(event, props[event.prop()], wait, forecast.wait.grains())
+    }
+  }
+}
+
+pub proof fn is_still_due(wait: Int, elapsed: Int, before: [PropState], after: [PropState]) {
+  require after.size == before.size, elapsed > 0
+  require every id in 0..before.size { runs_for(elapsed, before[id], after[id]) }
+  claim if elapsed < wait and has_event_after(wait, before) {
+    has_event_after(wait - elapsed, after)
+  }
+
+  prove every event: Event {
+    if elapsed < wait and event.prop() < before.size and is_due(event, before[event.prop()], wait) {
+      is_due(event, after[event.prop()], wait - elapsed)
+    }
+  } by {
+    happens_when_due(event, before[event.prop()], after[event.prop()], elapsed, wait)
+  }
+}
