@@ -105,7 +105,6 @@ pub fn CandleState.advance(edit self, elapsed: Fraction) {
 
   share = elapsed.over(@duration)
   prove @flames() * share.grains() * @duration.grains() <= @wax.grains() * @duration.grains()
-  prove @flames() * share.grains() <= @wax.grains()
   wax = @wax.minus(if @flames() == 2 { share.plus(share) } else { share })
   (top, bottom) = (@top.after_burning(share, wax), @bottom.after_burning(share, wax))
   (@top, @wax, @bottom) = (top, wax, bottom)

@@ -148,7 +148,6 @@ fn wide_gcd(a: i128, b: i128) -> i128 {
     (divisor, rest) = (rest, divisor % rest)
   }
 
-  proof euclid_step(divisor, 0)
   divisor
 }
 

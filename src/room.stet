@@ -102,8 +102,6 @@ pub fn Room.wait_for(edit self, cue: Cue) {
   while @now().is_below(due) {
     invariant began <= @now().grains() <= due.grains() and carries_on(old @entries, @entries)
     invariant if @now().grains() == began { @props == old @props }
-    invariant if (old self).is_true() { @is_true() and adds_layouts(old @scenes, @scenes) }
-    invariant adds_actions([], old @entries, @entries)
     invariant @is_waiting_for(cue, due.grains() - @now().grains())
     invariant if awaited_event(cue) is some(event) {
       every entry in @entries {

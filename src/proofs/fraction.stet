@@ -15,12 +15,7 @@ proof fn divides_factorial(divisor: Int, n: Int) {
   decreases n
   claim factorial(n) % divisor == 0
 
-  prove factorial(n) == n * factorial(n - 1)
-
-  if divisor < n {
-    divides_factorial(divisor, n - 1)
-    prove factorial(n) == divisor * (n * (factorial(n - 1) / divisor))
-  }
+  if divisor < n { divides_factorial(divisor, n - 1) }
 }
 
 proof fn divides_unit(denominator: Denominator) {
@@ -38,6 +33,7 @@ pub proof fn grains_are_exact(a: Fraction) {
 proof fn grains_keep_order(a: Fraction, b: Fraction) {
   claim (a.grains() < b.grains()) == (a.numerator * b.denominator < b.numerator * a.denominator)
 
+  // Multiplied by both denominators, each count is its cross product times the unit.
   grains_are_exact(a)
   grains_are_exact(b)
   multiply_both_sides(a.grains() * a.denominator, a.numerator * unit(), b.denominator)
@@ -55,6 +51,7 @@ proof fn grains_of_sum(sum: Fraction, a: Fraction, b: Fraction) {
   require sum.is_sum(a, b)
   claim sum.grains() == a.grains() + b.grains()
 
+  // Bring each count to the product of the three denominators, and then cancel that.
   (s, p, q) = (sum.denominator, a.denominator, b.denominator)
   grains_are_exact(sum)
   grains_are_exact(a)
@@ -70,6 +67,7 @@ proof fn grains_of_product(product: Fraction, a: Fraction, b: Fraction) {
   require product.equals_ratio(a.numerator * b.numerator, a.denominator * b.denominator)
   claim product.grains() * unit() == a.grains() * b.grains()
 
+  // This goes as it does for a sum.
   (s, p, q) = (product.denominator, a.denominator, b.denominator)
   grains_are_exact(product)
   grains_are_exact(a)
@@ -112,18 +110,13 @@ spec fn greatest_divisor(a: Int, b: Int) -> Int {
 proof fn euclid_step(a: Int, b: Int) {
   require a >= 1, b >= 0
   claim greatest_divisor(a, b) == if b == 0 { a } else { greatest_divisor(b, a % b) }
-
-  if b > 0 {
-    (x, y) = bezout(b, a % b)
-    prove bezout(a, b) == (y, x - a / b * y)
-    prove a * y + b * (x - a / b * y) == b * x + a % b * y
-  }
 }
 
 proof fn divides_greatest(divisor: Int, a: Int, b: Int) {
   require a >= 1, b >= 0, divides_both(divisor, a, b)
   claim divisor <= greatest_divisor(a, b)
 
+  // It divides both terms of the sum that makes the greatest divisor.
   (x, y) = bezout(a, b)
   multiply_both_sides(a, a / divisor * divisor, x)
   multiply_both_sides(b, b / divisor * divisor, y)
@@ -134,7 +127,6 @@ proof fn gcd_is_greatest(numerator: Numerator, denominator: Denominator) {
   claim numerator.gcd(denominator) == greatest_divisor(denominator, numerator)
 
   divides_greatest(numerator.gcd(denominator), denominator, numerator)
-  prove numerator.gcd(denominator) % greatest_divisor(denominator, numerator) == 0
 }
 
 // Dividing a ratio by its greatest divisor leaves it in lowest terms, and no Fraction of that value
@@ -153,6 +145,7 @@ proof fn reduces_fully(numerator: Int, denominator: Int) {
     has_least_parts(top, bottom, a.numerator, a.denominator)
   }
 
+  // If both parts still had a divisor, `common` times that would be a greater one.
   rest = greatest_divisor(bottom, top)
   prove denominator == rest * common * (bottom / rest) and numerator == rest * common * (top / rest)
   divides_greatest(rest * common, denominator, numerator)
@@ -163,6 +156,7 @@ proof fn has_least_parts(top: Int, bottom: Int, numerator: Int, denominator: Int
   require denominator >= 1, top * denominator == numerator * bottom
   claim bottom <= denominator and top <= numerator
 
+  // Bezout's identity, times the other denominator, shows that `bottom` divides that.
   (x, y) = bezout(bottom, top)
   multiply_both_sides(bottom * x + top * y, 1, denominator)
   multiply_both_sides(top * denominator, numerator * bottom, y)
@@ -177,6 +171,7 @@ pub proof fn equal_values_are_equal(a: Fraction, b: Fraction) {
   grains_keep_order(a, b)
   grains_keep_order(b, a)
   if a.grains() == b.grains() {
+    // Both are in lowest terms, so neither has smaller parts than the other.
     gcd_is_greatest(a.numerator, a.denominator)
     gcd_is_greatest(b.numerator, b.denominator)
     has_least_parts(a.numerator, a.denominator, b.numerator, b.denominator)

@@ -27,6 +27,7 @@ pub proof fn happens_when_due(
   claim if elapsed == wait { has_just_happened(event, after) }
   claim if elapsed < wait { is_due(event, after, wait - elapsed) }
 
+  // A candle's mark is reached by one flame. Any other event is the loss of some amount.
   if event is :reaches_mark(_, mark) {
     if before is :candle(was) and after is :candle(candle) {
       flame_nears_mark(was, candle, mark, elapsed, wait)
@@ -52,6 +53,7 @@ pub proof fn keeps_losing(
   spec rest = amount - (amount_in(before) - amount_in(after))
   claim if elapsed == wait { rest == 0 } else { rest > 0 and loses(after, rest, wait - elapsed) }
 
+  // The rest of the amount is in proportion to the rest of the wait, so they end together.
   if before is :candle(was) and after is :candle(candle) {
     flames = if has_two_flames(before) { 2 } else { 1 }
     prove rest * was.duration.grains() == flames * (wait - elapsed) * unit()
@@ -97,17 +99,6 @@ proof fn flame_nears_mark(
   rest = from_nearest_flame(was, mark) - taken
   prove rest * duration == (wait - elapsed) * unit()
   has_same_sign(rest, duration, wait - elapsed, unit())
-  if elapsed < wait { prove from_nearest_flame(candle, mark) == rest }
-}
-
-proof fn only_what_is_coming_happens(
-  event: Event,
-  before: PropState,
-  after: PropState,
-  elapsed: Int,
-) {
-  require runs_for(elapsed, before, after), happens(event, before, after)
-  claim is_coming(event, before)
 }
 
 // If the room runs until the soonest forecast, the events that tie with it are all that happen.
@@ -135,7 +126,6 @@ pub proof fn soonest_come_true(
       prove forecasts.has(Forecast { event, wait })
       happens_when_due(event, before[id], after[id], elapsed, elapsed)
     } else if id < before.size and happens(event, before[id], after[id]) {
-      only_what_is_coming_happens(event, before[id], after[id], elapsed)
       if forecasts.first_where(forecast => forecast.event == event) is some(forecast) {
         happens_when_due(event, before[id], after[id], elapsed, forecast.wait.grains())
         equal_values_are_equal(forecast.wait, wait)
@@ -176,7 +166,6 @@ pub proof fn is_foretold(forecasts: [Forecast], props: [PropState], wait: Int) {
       any forecast in forecasts { forecast.wait.grains() == wait }
     }
   } by {
-    prove is_coming(event, props[event.prop()])
     if forecasts.first_where(forecast => forecast.event == event) is some(forecast) {
       is_due_once(event, props[event.prop()], wait, forecast.wait.grains())
     }

@@ -56,7 +56,6 @@ proof fn takes_step(step: Step, before: Room, arrived: Room, after: Room) {
 
   if arrived.is_true() and adds_layouts(arrived.scenes, after.scenes) {
     prove is_acted_out(arrived.entries[last], arrived.scenes[last])
-    prove after.scenes[last].layouts[done] == arrived.scenes[last].last()
   }
 }
 
@@ -71,7 +70,6 @@ proof fn one_more_step(steps: [Step], times: [Fraction], step: Step, before: Roo
   } by {
     prove actions_at(entry.time.grains(), steps, times)
       == if i < before.entries.size { before.entries[i].actions } else { [] }
-    prove (entry.time.grains() == after.now().grains()) == (i == after.entries.size - 1)
   }
 
   prove every i, earlier in steps {
@@ -96,7 +94,6 @@ proof fn one_more_step(steps: [Step], times: [Fraction], step: Step, before: Roo
       after.scenes,
     )
   } by {
-    prove all_steps[..i] == steps[..i] and all_times[..i] == times[..i]
     done = actions_at(times[i].grains(), steps[..i], times[..i]).size
     still_finds_cue(earlier.cue, time_before(times, i), times[i].grains(), done, before, after)
   }
