@@ -4,7 +4,7 @@
 import ./forecast { Forecast }
 import ./fraction { Fraction, Positive, one, unit, zero }
 import ./physics {
-  lasts_for, candle_burns_for, foretells, from_bottom, from_nearest_flame, from_top, is_due, loses,
+  candle_burns_for, foretells, from_bottom, from_nearest_flame, from_top, is_due, lasts_for, loses,
 }
 import ./plan { End, PropId }
 

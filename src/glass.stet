@@ -2,7 +2,7 @@
 
 import ./forecast { Forecast }
 import ./fraction { Fraction, Positive, zero }
-import ./physics { lasts_for, foretells, glass_runs_for }
+import ./physics { foretells, glass_runs_for, lasts_for }
 import ./plan { PropId }
 
 // A sandglass, which starts upright with all its sand at the bottom.

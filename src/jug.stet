@@ -2,7 +2,7 @@
 
 import ./forecast { Forecast }
 import ./fraction { Fraction, Positive, zero }
-import ./physics { lasts_for, foretells, is_due, jug_drips_for }
+import ./physics { foretells, is_due, jug_drips_for, lasts_for }
 import ./plan { PropId }
 
 pub data Jug {

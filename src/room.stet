@@ -1,12 +1,13 @@
 // The props and their history. The room's only clock is the time of its last entry, and only an
 // event adds an entry, so there's no way to act between events.
 
+part proofs/cues
+
 import ./forecast { Forecast, events_due, shortest_wait }
 import ./fraction { Fraction, Overflow, equal_values_are_equal, zero }
 import ./physics {
-  Wait, all_last_until_soonest, has_event_after, is_due_once, is_foretold, is_still_due, amount_in,
-  lasts_for, foretells_all, happens_when_due, is_coming, is_due, is_reported_truly, keeps_losing,
-  loses, runs_for, soonest_come_true, time_passes,
+  Wait, all_last_until_soonest, foretells_all, has_event_after, is_due, is_due_once, is_foretold,
+  is_still_due, lasts_for, runs_for, soonest_come_true, time_passes,
 }
 import ./plan { Action, Cue, Event, PropId }
 import ./props { Prop, PropState, apply, hides_uneven_candles, prop_at, reads_uneven_candle }
@@ -119,55 +120,6 @@ pub fn Room.wait_for(edit self, cue: Cue) {
     spec earlier = self
     @advance_toward(due)
     proof draws_nearer(cue, earlier, self, due.grains())
-  }
-}
-
-// The cue is still to come, and comes after exactly `wait`.
-spec fn Room.comes_after(self, cue: Cue, wait: Int) -> Bool {
-  opaque
-
-  wait > 0 and @is_waiting_for(cue, wait) and not reads_uneven_candle(cue, @setup) and match cue {
-    :now => false
-    :at(time) => time.grains() == @now().grains() + wait
-    :after(stated) => stated.grains() == wait
-    :on(_) | :left(_, _) => true
-  }
-}
-
-// If the cue goes by a prop, it comes after exactly `wait`.
-spec fn Room.is_waiting_for(self, cue: Cue, wait: Int) -> Bool {
-  opaque
-
-  if awaited_event(cue) is some(event) {
-    id = event.prop()
-    return id < @props.size
-      and if wait == 0 { @present().events.has(event) } else { is_due(event, @props[id], wait) }
-  }
-
-  :left(id, amount) = cue else return true
-  if id >= @props.size { return false }
-  excess = amount_in(@props[id]) - amount.grains()
-  if wait == 0 { excess == 0 } else { loses(@props[id], excess, wait) }
-}
-
-proof fn draws_nearer(cue: Cue, earlier: Room, room: Room, due: Int) {
-  spec elapsed = room.now().grains() - earlier.now().grains()
-  spec wait = due - earlier.now().grains()
-
-  require earlier.is_waiting_for(cue, wait), 0 < elapsed <= wait
-  require time_passes(elapsed, earlier.props, room.props, room.present().events)
-
-  claim room.is_waiting_for(cue, due - room.now().grains())
-  claim if awaited_event(cue) is some(event) and elapsed < wait {
-    not room.present().events.has(event)
-  }
-
-  if awaited_event(cue) is some(event) {
-    happens_when_due(event, earlier.props[event.prop()], room.props[event.prop()], elapsed, wait)
-    prove is_reported_truly(event, earlier.props, room.props, room.present().events)
-  } else if cue is :left(id, amount) {
-    excess = amount_in(earlier.props[id]) - amount.grains()
-    keeps_losing(earlier.props[id], room.props[id], excess, elapsed, wait)
   }
 }
 
