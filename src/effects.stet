@@ -127,3 +127,12 @@ pub spec fn is_pour(
 pub spec fn stops_in_sight(before: Jug, level: Fraction) -> Bool {
   level == before.water or level.numerator == 0 or (before.marks + [before.capacity]).has(level)
 }
+
+// The sand in both bulbs of a glass.
+pub spec fn sand_in(prop: PropState) -> Int {
+  if prop is :glass(glass) { glass.above.grains() + glass.below.grains() } else { 0 }
+}
+
+pub spec fn water_in(prop: PropState) -> Int {
+  if prop is :jug(jug) { jug.water.grains() } else { 0 }
+}

@@ -1,5 +1,5 @@
 // What props do when they're left alone, and what can be seen of it. Only claims use this, and it
-// calls none of the code that it judges. Times and amounts are in grains.
+// calls none of the props' own code. Times and amounts are in grains, as fraction.stet explains.
 
 part proofs/physics
 

@@ -70,6 +70,11 @@ pub type Action =
 pub data Step { cue: Cue, actions: List<Action> }
 
 pub fn Event.prop(self) -> PropId {
+  // The claims on events go by this too, so a slip here wouldn't show in them.
+  claim self == :runs_out(result)
+    or self == :flames_meet(result)
+    or (self is :reaches_mark(id, _) and id == result)
+
   match self {
     :runs_out(prop) | :flames_meet(prop) | :reaches_mark(prop, _) => prop
   }

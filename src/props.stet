@@ -1,7 +1,7 @@
 // What all kinds of prop have in common, and which actions suit each kind.
 
 import ./candle { Candle, CandleState }
-import ./effects { has_effect }
+import ./effects { has_effect, sand_in, water_in }
 import ./forecast { Forecast }
 import ./fraction { Fraction, zero }
 import ./glass { Glass, GlassState }
@@ -82,6 +82,11 @@ pub fn PropState.advance(edit self, elapsed: Fraction) {
   claim @is_uneven_candle() == (old self).is_uneven_candle()
   claim if succeeds { runs_for(elapsed.grains(), old self, self) }
 
+  // A glass keeps its sand while it runs, and no jug fills by itself.
+  claim if succeeds {
+    sand_in(self) == sand_in(old self) and water_in(self) <= water_in(old self)
+  }
+
   match edit self {
     :glass(glass) => glass.advance(elapsed)
     :candle(candle) => candle.advance(elapsed)
@@ -95,6 +100,16 @@ pub fn apply(edit props: [PropState], action: Action) {
   }
 
   claim if succeeds { has_effect(action, old props, props) }
+
+  // No glass gains or loses sand. Water only comes from the tap, and only goes down the drain.
+  claim every id, prop in props { sand_in(prop) == sand_in((old props)[id]) }
+  claim if succeeds and props.sum(water_in) > (old props).sum(water_in) {
+    action is :fill(_) | :fill_to(_, _)
+  }
+
+  claim if succeeds and props.sum(water_in) < (old props).sum(water_in) {
+    action is :drain(_) | :drain_to(_, _)
+  }
 
   // An action is only called a guess or a mistake if there's no sound way to do it.
   claim if fails Guess(_) or fails Mistake(_) {

@@ -91,6 +91,8 @@ pub fn Room.wait_for(edit self, cue: Cue) {
 
   claim if succeeds and (old self).is_true() { @is_true() and adds_layouts(old @scenes, @scenes) }
 
+  claim if cue is :now { succeeds }
+
   // A cue that's still to come is never called a guess or a mistake, if an event falls on it.
   claim if fails Guess(_) or fails Mistake(_) {
     every wait: Wait {
