@@ -24,4 +24,4 @@
 - A candle's mark is a share of its whole length, from the top. It's reached once, by the first flame to get there.
 - An action that changes nothing is allowed, such as lighting a lit end or pouring from an empty jug. Lighting a spent candle is a mistake.
 - Flipping a glass that's on its side stands it the other way up.
-- A step overflows only if one of these doesn't fit: the time of its cue or of the next event; the sand in a bulb, the water in a jug, or the share of a candle that's left or has gone from one end; what a prop loses between two entries; the wait for its cue or for any coming event, and how far the sand, a flame or the water has to go until then; or what a pour moves, and the space in a jug that it may fill.
+- A step overflows only if one of these doesn't fit: the time of its cue or of the next event; the sand in a bulb, the water in a jug, or the share of a candle that's left or has gone from one end; what a prop loses between two entries; the wait for its cue or for any coming event, and how much sand, water or wax goes until then, in all and for each flame; or what a pour moves, and the space in a jug that it may fill.

@@ -68,24 +68,46 @@ so those put 1/2 before 1/3. `==` is right, and `later.minus(&earlier)` is the t
 
 ## What's proved
 
-These hold for every call that returns:
+`play` always ends, and never panics. For any props and steps, if it returns a timeline:
 
-- Each sum, difference, product and quotient of fractions is exact.
-- A timeline starts at 0, its times only go up, and each later entry has an event. Every step has a
-  time, which is that of an entry.
-- No accepted step waits for a mark on an uneven candle, or for any length of it but zero. No entry
-  gives its length.
-- Given a list of coming events, the search for the next finds the soonest, and all that tie with it.
-- A flip swaps the sand in the two bulbs. In a pour, one jug gains what the other loses. If a pour
-  moves any water, it stops with a jug empty, full or at a mark.
+- **It's whole and true.** It starts at 0, its times only go up, and it ends with the last step. It
+  has every event that happens, at its true time, and no others. Events at the same time share an
+  entry, each entry after the first has one, and each amount that's given is right.
+- **Each step falls on its own cue,** at the start or when something is seen. A step on an event
+  waits for the next time that it happens, and is only taken at once if it has just happened and
+  isn't coming again. A step on an amount finds just that much left.
+- **Each action is done at its step's time,** in order, and changes only the props that it names. A
+  pour stops where it was told to. If it moves any water, it stops with a jug empty, full or at a
+  mark.
+- **Nothing comes from nowhere.** A glass keeps its sand, whether it's flipped or running. In a pour,
+  one jug gains what the other loses. Otherwise water only comes from the tap, and only goes by the
+  drain or a leak. Sand, flames and leaks go at their own steady rates.
+- **An uneven candle's length tells nothing.** No step waits for a mark on one, or for any length
+  of it but zero. No entry gives its length.
+
+Each sum, difference, product and quotient of fractions is exact and in lowest terms, and overflows
+only if its answer doesn't fit. `is_below` and `==` compare values.
+
+Two things are proved of the parts of `play` that judge a cue and an action. `Now` is never refused,
+and a cue that's still to come isn't called a guess or a mistake if an event falls on it, unless it
+goes by an uneven candle's length. An action is only called a guess or a mistake if there's no sound
+way to do it.
+
+"True" and "sound" mean what src/physics.stet, src/effects.stet and src/scenes.stet say. The proofs
+leave out running out of memory or time.
 
 ## What's only tested
 
-Random plans are compared with a model that counts grains and ticks. That tests that every event
-reaches the timeline at its true time, that a step falls on its own cue, that an action affects the
-right props by the right amount, and that sound plans are accepted and others refused at the right
-step. Arithmetic is compared with integers of any size, to test that it only overflows when its
-answer doesn't fit. That `play` ends without a panic is only tested too, and so is the Rust caller.
+- That a sound plan is accepted as a whole, including a step whose cue names the present moment in
+  any way but `Now`.
+- Which step a refusal names, its reason and its wording.
+- That a step overflows only if one of the fractions that NOTES.md lists doesn't fit. Those aren't
+  all in the timeline, so a plan with huge numbers can be refused though its timeline would fit.
+- The order of the events in an entry, and that none is listed twice.
+- The Rust crate and its caller.
 
-It's checked at run time that fractions are in lowest terms and never negative, and that no jug is
-overfull.
+Random plans are compared with two models. One counts grains and ticks, in a room of seven props.
+The other uses fractions of any size, in rooms of up to twelve props of any kinds and sizes, with
+steps that may name a missing prop or the wrong kind. The props and steps that Rust passes in are
+checked at run time: a fraction has to be in lowest terms and not negative, a size above zero, a mark
+on its prop, and a jug not overfull. So is a call of `minus` whose answer would be negative.
