@@ -45,3 +45,9 @@ test "half of an uneven candle is a guess, even when a glass runs out at half it
 test "anyone can see that none of an uneven candle is left" {
   expect times(props, [start, step(:left(4, zero))]) == "0 8"
 }
+
+test "a glass that ran out, but now lies full on its side, never has nothing left" {
+  steps = [start, when_out(0, [:flip(0), :lay_down(0)]), step(:left(0, zero))]
+  expect play(props, steps[..2]).entries[1].left[0] == whole(4)
+  expect refusal_of(props, steps) == (2, :mistake(:never_comes))
+}
