@@ -115,15 +115,15 @@ pub spec fn finds_cue(
   }
 }
 
-// A prop has just the amount that's waited for. An event that was already seen only counts if it
-// isn't coming again.
+// A prop has just the amount that's waited for, even if that's nothing. An event that was already
+// seen only counts if it isn't coming again.
 pub spec fn suits(cue: Cue, has_waited: Bool, props: [PropState]) -> Bool {
-  if awaited_event(cue) is some(event) {
-    return event.prop() < props.size and (has_waited or not is_coming(event, props[event.prop()]))
+  if cue is :left(id, amount) {
+    if id >= props.size or amount_in(props[id]) != amount.grains() { return false }
   }
 
-  :left(id, amount) = cue else return true
-  id < props.size and amount_in(props[id]) == amount.grains()
+  event = awaited_event(cue) else return true
+  event.prop() < props.size and (has_waited or not is_coming(event, props[event.prop()]))
 }
 
 pub spec fn adds_layouts(scenes: [Scene], later: [Scene]) -> Bool {
