@@ -20,7 +20,7 @@
 - Actions take no time, and happen in the order given. Steps at the same time share one entry.
 - A step waits for the next time that its event happens. If it won't happen again but has just happened, the step is taken at once. Any earlier event has gone by, and that's a mistake.
 - What the solver does is no event, so a jug that's drained hasn't "run out".
-- Waiting for nothing to be left is waiting for the prop to run out. Waiting for any other amount that the prop already has takes no time.
+- Waiting for nothing to be left is waiting for the prop to run out, and if it has just done so, it has to be empty still. Waiting for any other amount that the prop already has takes no time.
 - A candle's mark is a share of its whole length, from the top. It's reached once, by the first flame to get there.
 - An action that changes nothing is allowed, such as lighting a lit end or pouring from an empty jug. Lighting a spent candle is a mistake.
 - Flipping a glass that's on its side stands it the other way up.

@@ -28,7 +28,7 @@ pub type Cue =
   // This long after the step before, or after the start.
   | after(Fraction)
   // When a prop has this much left: a glass's time still to run, a jug's water, or a share of a
-  // candle's length.
+  // candle's length. For zero, that's when it runs out, or now if it just has and is still empty.
   | left(PropId, Fraction)
 
 // Where a pour from one jug into another stops. One of them has to end empty, full or at a mark.

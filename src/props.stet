@@ -37,6 +37,15 @@ pub fn PropState.has_mark(self, mark: Fraction) -> Bool {
   }
 }
 
+// Unlike any other amount, this can be seen of an uneven candle.
+pub fn PropState.is_empty(self) -> Bool {
+  match self {
+    :glass(glass) => glass.above.is_zero()
+    :candle(candle) => candle.is_spent()
+    :jug(jug) => jug.water.is_zero()
+  }
+}
+
 // Returns how much sand, length or water is left, or none for an uneven candle.
 pub fn PropState.left(self) -> Fraction? {
   claim (result is none) == @is_uneven_candle()

@@ -192,9 +192,14 @@ fn Room.wait_until_left(self, id: PropId, amount: Fraction) -> Fraction? {
     }
   }
 
-  if amount.is_zero() { return @wait_until(:runs_out(id)) }
-
   prop = prop_at(@props, id)
+  if amount.is_zero() {
+    wait = try @wait_until(:runs_out(id))
+
+    // A glass that has just run out may since have been flipped and laid down.
+    return if wait.is_zero() and not prop.is_empty() { none } else { wait }
+  }
+
   left = prop.left() else fail Guess.uneven_candle(id)
   if left.is_below(amount) { return none }
   proof equal_values_are_equal(left, amount)

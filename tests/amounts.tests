@@ -51,3 +51,14 @@ test "a glass that ran out, but now lies full on its side, never has nothing lef
   expect play(props, steps[..2]).entries[1].left[0] == whole(4)
   expect refusal_of(props, steps) == (2, :mistake(:never_comes))
 }
+
+test "any prop that has just run out, and is still empty, has nothing left" {
+  (id, time) = each((0, 4), (2, 8), (3, 10), (4, 8))
+  expect times(props, [start, when_out(id), step(:left(id, zero))]) == "0 {time} {time}"
+}
+
+test "a glass that's flipped as it runs out has nothing left when it's next empty" {
+  after = step(:left(0, zero))
+  expect times(props, [start, when_out(0, [:flip(0)]), after]) == "0 4 8"
+  expect times(props, [start, when_out(0, [:flip(0), :flip(0)]), after]) == "0 4 4"
+}

@@ -229,7 +229,10 @@ fn ExactModel.time_of(edit self, cue: Cue) -> Ratio? fails Reason {
     :at(time) => exact(time)
     :after(wait) => @time.plus(exact(wait))
     :on(event) => @time_to_see(event)
-    :left(id, amount) if amount.numerator == 0 => @time_to_see(:runs_out(id))
+    :left(id, amount) if amount.numerator == 0 => {
+      is_stuck = @column(id).speed().sign() == 0 and not @column(id).is_empty()
+      if is_stuck { none } else { @time_to_see(:runs_out(id)) }
+    }
     :left(id, amount) => {
       column = @column(id)
       if column.is_uneven() { fail :guess(:uneven_candle(id)) }

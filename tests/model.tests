@@ -156,7 +156,10 @@ fn Model.wait_for(edit self, cue: Cue) fails Reason {
     :at(time) => @wait_until(model => model.time() == time)
     :after(wait) => @wait_until(model => model.tick == began + count(wait, ticks_per_minute))
     :on(event) => @wait_to_see(event)
-    :left(id, amount) if amount.numerator == 0 => @wait_to_see(:runs_out(id))
+    :left(id, amount) if amount.numerator == 0 => {
+      @wait_to_see(:runs_out(id))
+      @wait_until(model => model.things[id].grains == 0)
+    }
     :left(id, _) if @things[id].is_uneven() => fail :guess(:uneven_candle(id))
     :left(id, amount) => @wait_until(model => model.left()[id] == amount)
   }

@@ -22,8 +22,9 @@ spec fn Room.is_waiting_for(self, cue: Cue, wait: Int) -> Bool {
 
   if awaited_event(cue) is some(event) {
     id = event.prop()
-    return id < @props.size
+    is_seen = id < @props.size
       and if wait == 0 { @present().events.has(event) } else { is_due(event, @props[id], wait) }
+    if not is_seen { return false }
   }
 
   :left(id, amount) = cue else return true
@@ -47,7 +48,9 @@ proof fn draws_nearer(cue: Cue, earlier: Room, room: Room, due: Int) {
   if awaited_event(cue) is some(event) {
     happens_when_due(event, earlier.props[event.prop()], room.props[event.prop()], elapsed, wait)
     prove is_reported_truly(event, earlier.props, room.props, room.present().events)
-  } else if cue is :left(id, amount) {
+  }
+
+  if cue is :left(id, amount) {
     excess = amount_in(earlier.props[id]) - amount.grains()
     keeps_losing(earlier.props[id], room.props[id], excess, elapsed, wait)
   }
