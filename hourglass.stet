@@ -17,8 +17,8 @@ export fn play(props: [Prop], steps: [Step]) -> Timeline fails Refusal {
   claim terminates
   claim if succeeds { is_orderly(result.entries) }
 
-  // It has every event, at its true time, and nothing else. Each amount in it is right, and so is
-  // each amount that a step waits for.
+  // It has every event, at its true time, and nothing else. Each amount in it is right, and a
+  // step that waits for an amount is taken as soon as that much is left.
   claim if succeeds {
     any scenes: List<Scene> {
       is_true_account(result.entries, scenes, props)

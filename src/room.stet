@@ -106,6 +106,10 @@ pub fn Room.wait_for(edit self, cue: Cue) {
     invariant began <= @now().grains() <= due.grains() and carries_on(old @entries, @entries)
     invariant if @now().grains() == began { @props == old @props }
     invariant @is_waiting_for(cue, due.grains() - @now().grains())
+    invariant if began < @now().grains() and @now().grains() == due.grains() {
+      suits(cue, true, @props)
+    }
+
     invariant if awaited_event(cue) is some(event) {
       every entry in @entries {
         if began < entry.time.grains() < due.grains() { not entry.events.has(event) }

@@ -3,7 +3,7 @@
 
 import ./effects { has_effect }
 import ./fraction { Fraction, unit }
-import ./physics { amount_in, is_coming, time_passes }
+import ./physics { amount_in, is_coming, is_moving, time_passes }
 import ./plan { Action, Cue, Step }
 import ./props { Prop, PropState }
 import ./timeline { Entry, actions_at, awaited_event, time_before }
@@ -115,11 +115,13 @@ pub spec fn finds_cue(
   }
 }
 
-// A prop has just the amount that's waited for, even if that's nothing. An event that was already
-// seen only counts if it isn't coming again.
+// A prop has just the amount that's waited for, even if that's nothing. If the step had to wait and
+// some is left, the prop is still moving, so it can't have had that amount any sooner. An event
+// that was already seen only counts if it isn't coming again.
 pub spec fn suits(cue: Cue, has_waited: Bool, props: [PropState]) -> Bool {
   if cue is :left(id, amount) {
     if id >= props.size or amount_in(props[id]) != amount.grains() { return false }
+    if has_waited and amount.grains() > 0 and not is_moving(props[id]) { return false }
   }
 
   event = awaited_event(cue) else return true

@@ -41,6 +41,7 @@ proof fn draws_nearer(cue: Cue, earlier: Room, room: Room, due: Int) {
   require time_passes(elapsed, earlier.props, room.props, room.present().events)
 
   claim room.is_waiting_for(cue, due - room.now().grains())
+  claim if elapsed == wait { suits(cue, true, room.props) }
   claim if awaited_event(cue) is some(event) and elapsed < wait {
     not room.present().events.has(event)
   }
