@@ -22,6 +22,11 @@ impl Letter {
     }
 
     fn line(&self, entry: &Entry) -> String {
+        // Every entry but the first has an event.
+        if entry.events.is_empty() && entry.actions.is_empty() {
+            return format!("At {}: start.", entry.time);
+        }
+
         let seen = entry.events.iter().map(|event| self.event(event));
         let done = entry.actions.iter().map(|action| self.action(action));
         format!("At {}: {}.", entry.time, seen.chain(done).collect::<Vec<_>>().join("; "))
