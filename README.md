@@ -75,7 +75,7 @@ so those put 1/2 before 1/3. `==` is right, and `later.minus(&earlier)` is the t
   entry, each entry after the first has one, and each amount that's given is right.
 - **Each step falls on its own cue,** at the start or when something is seen. A step on an event
   waits for the next time that it happens, and is only taken at once if it has just happened and
-  isn't coming again. A step on an amount finds just that much left.
+  isn't coming again. A step on an amount is taken as soon as just that much is left.
 - **Each action is done at its step's time,** in order, and changes only the props that it names. A
   pour stops where it was told to. If it moves any water, it stops with a jug empty, full or at a
   mark.
