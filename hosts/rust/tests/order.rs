@@ -1,0 +1,37 @@
+//! Rust's own comparisons put fractions in order of value.
+
+use std::cmp::Ordering;
+use stet_hourglass::*;
+
+const M: i64 = i64::MAX;
+
+fn fraction(numerator: i64, denominator: i64) -> Fraction {
+    Fraction::new(numerator, denominator).unwrap()
+}
+
+#[test]
+fn fractions_sort_by_value() {
+    let mut times = [(9, 1), (1, 2), (17, 2), (0, 1), (1, 3)].map(|(n, d)| fraction(n, d));
+    times.sort();
+    assert_eq!(times.map(|time| time.to_string()), ["0", "1/3", "1/2", "17/2", "9"]);
+}
+
+#[test]
+fn the_closest_fractions_are_told_apart() {
+    assert!(fraction(M, M - 1) < fraction(M - 1, M - 2));
+    assert!(fraction(1, M) < fraction(1, M - 1));
+    assert_eq!(fraction(2, 4).cmp(&fraction(1, 2)), Ordering::Equal);
+}
+
+#[test]
+fn the_latest_step_has_the_greatest_time() {
+    let glasses = [fraction(17, 2), fraction(9, 1)].map(|duration| Prop::Glass(Glass { duration }));
+    let steps = [
+        Step { cue: Cue::Now, actions: vec![Action::Flip(0), Action::Flip(1)] },
+        Step { cue: Cue::On(Event::RunsOut(0)), actions: vec![] },
+        Step { cue: Cue::On(Event::RunsOut(1)), actions: vec![] },
+    ];
+    let times = play(&glasses, &steps).unwrap().step_times;
+    assert_eq!(times.iter().max(), Some(&fraction(9, 1)));
+    assert_eq!(times[1].min(times[2]), fraction(17, 2));
+}
