@@ -11,6 +11,13 @@ pub type Denominator = Int where it >= 1
 pub data Fraction { numerator: Numerator, denominator: Denominator }
   where numerator.gcd(denominator) == 1, "a fraction has to be in lowest terms"
 
+// This compares the fields in turn, just as the crate's `<`, `cmp`, `min`, `max` and `sort` do.
+Fraction is Ordered
+
+pub proof fn is_ordered_by_value(a: Fraction, b: Fraction) {
+  claim (a < b) == (a.numerator * b.denominator < b.numerator * a.denominator)
+}
+
 pub type Positive = Fraction where it.numerator > 0, "has to be more than zero"
 
 // The exact answer needs a numerator or a denominator above 2^63 - 1.

@@ -35,3 +35,33 @@ fn the_latest_step_has_the_greatest_time() {
     assert_eq!(times.iter().max(), Some(&fraction(9, 1)));
     assert_eq!(times[1].min(times[2]), fraction(17, 2));
 }
+
+/// Returns small fractions, the largest, and near neighbours, made in each way that the crate can.
+fn assortment() -> Vec<Fraction> {
+    let numbers = [1, 2, 3, 7, 17, 1 << 31, (1 << 32) + 1, M / 3, M / 2, M - 2, M - 1, M];
+    let given: Vec<_> = numbers.iter().flat_map(|&n| numbers.map(|d| fraction(n, d))).collect();
+    let flip = Step { cue: Cue::Now, actions: vec![Action::Flip(0)] };
+    let steps = [flip, Step { cue: Cue::On(Event::RunsOut(0)), actions: vec![] }];
+
+    let mut made = given.clone();
+    for (a, b) in given.iter().zip(&given[1..]) {
+        made.extend(a.plus(b));
+        made.extend(a.minus(b).or_else(|_| b.minus(a)));
+        made.extend(play(&[Prop::Glass(Glass { duration: *a })], &steps).unwrap().step_times);
+    }
+    made
+}
+
+#[test]
+fn every_comparison_goes_by_value() {
+    let cross = |a: Fraction, b: Fraction| i128::from(a.numerator) * i128::from(b.denominator);
+    let fractions = assortment();
+    for &a in &fractions {
+        for &b in &fractions {
+            let order = cross(a, b).cmp(&cross(b, a));
+            assert_eq!(a.cmp(&b), order, "{a} and {b}");
+            assert_eq!([a < b, a == b, a > b], [order.is_lt(), order.is_eq(), order.is_gt()]);
+            assert_eq!((a.min(b), a.max(b)), if order.is_lt() { (a, b) } else { (b, a) });
+        }
+    }
+}
