@@ -6,7 +6,7 @@
 - **Can a solver compare two props by eye,** such as two candles of the same height? No. Only an end, a brim or a mark that came with the prop can be recognized, and a solver can't add marks.
 - **Is there always a tap, a drain and a match?** Yes, and a glass may be laid on its side. If a puzzle forbids one of those, the caller has to turn that action away.
 - **May a sound plan be refused as an overflow, when every number in its timeline would fit?** Yes, if a fraction on the way doesn't, such as the wait for an event that would come after the last step. The last rule below lists them. An unsound step can be called an overflow in the same way. Judging every such plan would take fractions of any size inside the library.
-- **Is it enough to warn that Rust's `<`, `max` and `sort` get fractions wrong?** They compile, and put 9 before 17/2, so a caller has to use `is_below`. Stet derives them for the crate, and has no way to replace them. Ruling the slip out would take a hand-written crate around this one, with its own types.
+- **Is it enough that Rust orders every fraction that the library makes?** The crate's fields are public, so a caller can still write over a fraction's numerator, or forge its `rank`. The library turns such a fraction away, but Rust's own comparisons don't call the library, and can get it wrong. Ruling that out would take a hand-written crate around this one, with its own types.
 - **May a step wait for nothing to be left of a prop that's already empty?** Only if it has just run out. So "pour the jug out, and when it's empty, flip the glass" is a mistake as a `Left` cue, and has to be given as `Now`. Taking it at once would accept that, but also a wait for a glass that was never flipped.
 - **Is it a mistake to wait again for an event that has just happened?** No, the step is taken at once, so that several steps can share an event. A reader who forgets to flip a four-minute glass between two waits gets the times 4 and 4, and no refusal.
 
@@ -17,6 +17,7 @@
 4. **An uneven candle's length tells nothing.** No step may go by it, and no timeline gives it.
 5. **Nothing comes from nowhere.** A flip keeps the sand, and a pour keeps the water.
 6. **A sound solution is accepted,** and an unsound one is refused at its first bad step.
+7. **Fractions compare by value.** No comparison that compiles gives a wrong answer for two fractions that the library made.
 
 ## Other rules
 - A glass starts upright with its sand at the bottom, and a candle starts unlit. A jug leaks from the start.

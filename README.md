@@ -63,8 +63,8 @@ was seen, with what was done and what was left. A `Refusal` names a step, and sa
 `Guess`, a `Mistake` that can't be done at all, or an `Overflow` of a 64-bit fraction. A prop that
 makes no sense, such as an overfull jug, is an `Error::Call`, and nothing is played.
 
-**Order fractions with `is_below`.** The crate derives Rust's `<`, `max` and `sort` field by field,
-so those put 1/2 before 1/3. `==` is right, and `later.minus(&earlier)` is the time between two steps.
+Make a fraction with `Fraction::new`, and don't change its fields. Rust's `==`, `<`, `cmp`, `min`,
+`max` and `sort` go exactly by value, and `later.minus(&earlier)` is the time between two steps.
 
 ## What's proved
 
@@ -86,7 +86,8 @@ so those put 1/2 before 1/3. `==` is right, and `later.minus(&earlier)` is the t
   of it but zero. No entry gives its length.
 
 Each sum, difference, product and quotient of fractions is exact and in lowest terms, and overflows
-only if its answer doesn't fit. `is_below` and `==` compare values.
+only if its answer doesn't fit. `is_below` and `==` compare values, and so does comparing two
+fractions' fields in turn, which is how Rust orders them.
 
 Two things are proved of the parts of `play` that judge a cue and an action. `Now` is never refused,
 and a cue that's still to come isn't called a guess or a mistake if an event falls on it, unless it
@@ -104,10 +105,10 @@ leave out running out of memory or time.
 - That a step overflows only if one of the fractions that NOTES.md lists doesn't fit. Those aren't
   all in the timeline, so a plan with huge numbers can be refused though its timeline would fit.
 - The order of the events in an entry, and that none is listed twice.
-- The Rust crate and its caller.
+- The Rust crate and its caller, including that the crate's order is that of the fields.
 
 Random plans are compared with two models. One counts grains and ticks, in a room of seven props.
 The other uses fractions of any size, in rooms of up to twelve props of any kinds and sizes, with
 steps that may name a missing prop or the wrong kind. The props and steps that Rust passes in are
-checked at run time: a fraction has to be in lowest terms and not negative, a size above zero, a mark
-on its prop, and a jug not overfull. So is a call of `minus` whose answer would be negative.
+checked at run time: a fraction has to be just as `Fraction::new` would make it, a size above zero, a
+mark on its prop, and a jug not overfull. So is a call of `minus` whose answer would be negative.

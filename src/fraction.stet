@@ -6,16 +6,35 @@ part proofs/fraction
 pub type Numerator = Int where it >= 0
 pub type Denominator = Int where it >= 1
 
-// A number that's never negative. It's always in lowest terms, so `==` compares values.
-// Order fractions with `is_below`, since Rust's `<` just compares their fields in turn.
-pub data Fraction { numerator: Numerator, denominator: Denominator }
-  where numerator.gcd(denominator) == 1, "a fraction has to be in lowest terms"
+// A number that's never negative. It's always in lowest terms, and comparisons go by its value.
+// Make one with `Fraction.new`, and don't change its fields.
+pub data Fraction {
+  // This has to come first, since comparisons take the fields in turn.
+  rank: Rank,
+  numerator: Numerator,
+  denominator: Denominator,
+}
+  where numerator.gcd(denominator) == 1, "a fraction has to be in lowest terms",
+    rank == rank_of(numerator, denominator), "a fraction's rank has to match its value"
+
+// A fraction's whole part, and its first two digits after the point in base 2^63. No two fractions
+// are within 2^-126 of each other, so that's enough to put them in order. No arithmetic uses it.
+pub data Rank { whole: Int, first: Int, second: Int }
+
+const base: i128 = 1 << 63
 
 // This compares the fields in turn, just as the crate's `<`, `cmp`, `min`, `max` and `sort` do.
 Fraction is Ordered
+Rank is Ordered
 
 pub proof fn is_ordered_by_value(a: Fraction, b: Fraction) {
   claim (a < b) == (a.numerator * b.denominator < b.numerator * a.denominator)
+
+  ranks_keep_order(a, b)
+  ranks_keep_order(b, a)
+  grains_keep_order(a, b)
+  grains_keep_order(b, a)
+  equal_values_are_equal(a, b)
 }
 
 pub type Positive = Fraction where it.numerator > 0, "has to be more than zero"
@@ -23,8 +42,8 @@ pub type Positive = Fraction where it.numerator > 0, "has to be more than zero"
 // The exact answer needs a numerator or a denominator above 2^63 - 1.
 pub data Overflow {}
 
-pub const zero = Fraction { numerator: 0, denominator: 1 }
-pub const one = Fraction { numerator: 1, denominator: 1 }
+pub const zero = Fraction(0, 1)
+pub const one = Fraction(1, 1)
 
 pub Fraction is Shown {
   fn text(self) -> Text {
@@ -44,7 +63,23 @@ export fn Fraction.new(numerator: Numerator, denominator: Denominator) -> Fracti
   proof gcd_is_greatest(numerator, denominator)
   proof is_in_lowest_terms(numerator, denominator)
   common = numerator.gcd(denominator)
-  Fraction { numerator: numerator / common, denominator: denominator / common }
+  ranked(numerator / common, denominator / common)
+}
+
+fn ranked(numerator: Numerator, denominator: Denominator) -> Fraction {
+  proved require numerator.gcd(denominator) == 1
+
+  Fraction { rank: rank_of(numerator, denominator), numerator, denominator }
+}
+
+// Long division.
+fn rank_of(numerator: Numerator, denominator: Denominator) -> Rank {
+  rest = i128(numerator % denominator) * base
+  Rank {
+    whole: numerator / denominator,
+    first: Int(rest / denominator),
+    second: Int(rest % denominator * base / denominator),
+  }
 }
 
 pub fn Fraction.is_zero(self) -> Bool { @numerator == 0 }
@@ -132,10 +167,10 @@ fn reduce(numerator: i128, denominator: i128) -> Fraction fails Overflow {
   proof reduces_fully(numerator, denominator)
   proof is_in_lowest_terms(numerator, denominator)
   common = wide_gcd(denominator, numerator)
-  Fraction {
-    numerator: Int.of(numerator / common) else fail Overflow {},
-    denominator: Int.of(denominator / common) else fail Overflow {},
-  }
+  ranked(
+    Int.of(numerator / common) else fail Overflow {},
+    Int.of(denominator / common) else fail Overflow {},
+  )
 }
 
 // Euclid's algorithm, which std only has for 64 bits.

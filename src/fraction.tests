@@ -3,7 +3,7 @@ import big { Integer }
 const largest = Int.max_value()
 
 test "a fraction is kept in lowest terms" {
-  expect Fraction(6, 4) == Fraction { numerator: 3, denominator: 2 }
+  expect Fraction(6, 4) is Fraction { numerator: 3, denominator: 2, .. }
   expect Fraction(0, 9) == zero
   expect "{Fraction(6, 4)} and {Fraction(8, 2)}" == "3/2 and 4"
 }
@@ -34,10 +34,10 @@ fn fitted(numerator: Integer, denominator: Integer) -> Fraction? {
   var common = copy denominator, rest = copy numerator
   while common.div_rem_floor(rest) is some(division) { (common, rest) = (rest, division.remainder) }
 
-  Fraction {
-    numerator: try (try numerator.div_rem_floor(common)).quotient.to_int(),
-    denominator: try (try denominator.div_rem_floor(common)).quotient.to_int(),
-  }
+  Fraction(
+    try (try numerator.div_rem_floor(common)).quotient.to_int(),
+    try (try denominator.div_rem_floor(common)).quotient.to_int(),
+  )
 }
 
 test "arithmetic agrees with integers of any size" (

@@ -2,7 +2,7 @@
 
 import ./forecast { Forecast }
 import ./fraction { Fraction, Positive, zero }
-import ./physics { foretells, is_due, jug_drips_for, lasts_for }
+import ./physics { foretells, is_due, jug_drips_for, lasts_for, loses }
 import ./plan { PropId }
 
 pub data Jug {
@@ -61,6 +61,9 @@ fn Jug.is_dripping(self) -> Bool { not @leak.is_zero() and not @water.is_zero() 
 
 fn Jug.time_to_fall_to(self, level: Fraction) -> Fraction {
   require @is_dripping(), level.is_below(@water)
+  claim if succeeds {
+    loses(:jug(self), @water.grains() - level.grains(), result.grains())
+  }
 
   @water.minus(level).over(@leak)
 }

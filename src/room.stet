@@ -188,6 +188,7 @@ fn Room.wait_until(self, event: Event) -> Fraction? {
 }
 
 fn Room.wait_until_left(self, id: PropId, amount: Fraction) -> Fraction? {
+  claim if succeeds and result is some(wait) { @is_waiting_for(:left(id, amount), wait.grains()) }
   claim if not fails Overflow(_) {
     every wait: Wait {
       if @comes_after(:left(id, amount), wait.grains) {

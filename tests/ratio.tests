@@ -58,5 +58,5 @@ pub fn Ratio.over(self, other: Ratio) -> Ratio {
 // Returns none if it's negative, or too large for a Fraction.
 pub fn Ratio.fitted(self) -> Fraction? {
   if @sign() < 0 { return none }
-  Fraction { numerator: try @numerator.to_int(), denominator: try @denominator.to_int() }
+  Fraction(try @numerator.to_int(), try @denominator.to_int())
 }

@@ -1,4 +1,4 @@
-// Why a count of grains can stand in for a fraction.
+// Why a count of grains can stand in for a fraction, and so can its rank.
 
 part of fraction
 
@@ -198,4 +198,29 @@ proof fn is_in_lowest_terms(numerator: Int, denominator: Int) {
 
   reduces_fully(numerator, denominator)
   if top <= Int.max_value() and bottom <= Int.max_value() { gcd_is_greatest(top, bottom) }
+}
+
+// A rank's digits, read as one whole number.
+spec fn Rank.number(self) -> Int { (@whole * base + @first) * base + @second }
+
+// That number is the fraction times 2^126, rounded down.
+proof fn rank_rounds_down(a: Fraction) {
+  claim 0 <= a.rank.first < base and 0 <= a.rank.second < base
+  claim 0 <= a.numerator * base * base - a.rank.number() * a.denominator < a.denominator
+}
+
+proof fn ranks_keep_order(a: Fraction, b: Fraction) {
+  claim if a.numerator * b.denominator < b.numerator * a.denominator { a.rank < b.rank }
+
+  rank_rounds_down(a)
+  rank_rounds_down(b)
+  if a.numerator * b.denominator < b.numerator * a.denominator {
+    // The cross products differ by at least 1, and the denominators' product is below 2^126.
+    (p, q) = (a.denominator, b.denominator)
+    scaling_keeps_order(a.rank.number() * p, a.numerator * base * base, q)
+    scaling_keeps_order(b.numerator * base * base, (b.rank.number() + 1) * q, p)
+    prove p * q < base * base
+    scaling_keeps_order(a.rank.number(), b.rank.number(), p * q)
+    prove a.rank.number() < b.rank.number()
+  }
 }

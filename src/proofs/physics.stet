@@ -56,6 +56,11 @@ pub proof fn keeps_losing(
   // The rest of the amount is in proportion to the rest of the wait, so they end together.
   if before is :candle(was) and after is :candle(candle) {
     flames = if has_two_flames(before) { 2 } else { 1 }
+    taken = candle.top.burned.grains()
+      - was.top.burned.grains()
+      + (candle.bottom.burned.grains() - was.bottom.burned.grains())
+    multiply_both_sides(rest, amount - taken, was.duration.grains())
+    prove taken * was.duration.grains() == flames * elapsed * unit()
     prove rest * was.duration.grains() == flames * (wait - elapsed) * unit()
     has_same_sign(rest, was.duration.grains(), flames * (wait - elapsed), unit())
   } else if before is :jug(was) {

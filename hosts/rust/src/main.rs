@@ -61,7 +61,7 @@ fn letters() -> Result<Vec<Letter>, CallError> {
 }
 
 fn whole(numerator: i64) -> Fraction {
-    Fraction { numerator, denominator: 1 }
+    Fraction::new(numerator, 1).expect("it isn't negative")
 }
 
 fn glass(minutes: i64) -> Prop {

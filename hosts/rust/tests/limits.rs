@@ -4,7 +4,12 @@ use stet_hourglass::stet::Error;
 use stet_hourglass::*;
 
 fn fraction(numerator: i64, denominator: i64) -> Fraction {
-    Fraction { numerator, denominator }
+    Fraction::new(numerator, denominator).unwrap()
+}
+
+/// Writes over the parts of 1/2, which is a way round `Fraction::new`.
+fn forged(numerator: i64, denominator: i64) -> Fraction {
+    Fraction { numerator, denominator, ..fraction(1, 2) }
 }
 
 fn whole(number: i64) -> Fraction {
@@ -29,9 +34,10 @@ fn a_prop_that_makes_no_sense_is_rejected() {
     let candle = Candle { duration: whole(1), burn: Burn::Even(vec![whole(1)]) };
     for (prop, complaint) in [
         (glass(whole(0)), "more than zero"),
-        (glass(whole(-1)), "numerator"),
-        (glass(fraction(1, 0)), "denominator"),
-        (glass(fraction(2, 4)), "lowest terms"),
+        (glass(forged(-1, 1)), "numerator"),
+        (glass(forged(1, 0)), "denominator"),
+        (glass(forged(2, 4)), "lowest terms"),
+        (glass(forged(1, 3)), "rank"),
         (Prop::Candle(candle), "between 0 and 1"),
         (Prop::Jug(Jug { water: whole(4), ..jug.clone() }), "more than its capacity"),
         (Prop::Jug(Jug { marks: vec![whole(4)], ..jug }), "above its brim"),

@@ -4,7 +4,7 @@ use column::Letter;
 use stet_hourglass::*;
 
 fn whole(numerator: i64) -> Fraction {
-    Fraction { numerator, denominator: 1 }
+    Fraction::new(numerator, 1).unwrap()
 }
 
 /// Words a plan for a jug that starts full, and leaks dry in nine minutes.
