@@ -8,7 +8,9 @@ import ./src/props { Prop, hides_uneven_candles, reads_uneven_candle }
 import ./src/refusal { Guess, Mistake, Reason, Refusal }
 import ./src/room { Room }
 import ./src/scenes { Scene, all_find_their_cues, is_true_account }
-import ./src/timeline { Timeline, all_fall_on_cue, has_their_actions, is_orderly, time_before }
+import ./src/timeline {
+  Timeline, all_fall_on_cue, has_their_actions, is_orderly, share_no_event, time_before,
+}
 
 // Plays the steps in order, and returns all that happens up to the last one. Fails at the first
 // step that relies on guessing, can't be done, or overflows.
@@ -40,6 +42,9 @@ export fn play(props: [Prop], steps: [Step]) -> Timeline fails Refusal {
     result.entries[result.entries.size - 1].time.grains()
       == time_before(result.step_times, steps.size)
   }
+
+  // An event that happens once cues one step at most.
+  claim if succeeds { share_no_event(steps, result.step_times) }
 
   // Each entry has the actions of the steps at its time, in order, and no others.
   claim if succeeds { has_their_actions(result.entries, steps, result.step_times) }

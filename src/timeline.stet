@@ -62,6 +62,24 @@ pub spec fn all_fall_on_cue(steps: [Step], step_times: [Fraction], entries: [Ent
   }
 }
 
+// No two steps at the same time wait for the same event.
+pub spec fn share_no_event(steps: [Step], step_times: [Fraction]) -> Bool {
+  opaque
+
+  step_times.size == steps.size and every i, step in steps {
+    if awaited_event(step.cue) is some(event) {
+      not is_awaited_at(step_times[i].grains(), event, steps[..i], step_times[..i])
+    }
+  }
+}
+
+// One of the steps that fall at `time` waits for the event.
+pub spec fn is_awaited_at(time: Int, event: Event, steps: [Step], step_times: [Fraction]) -> Bool {
+  step_times.size == steps.size and any i, step in steps {
+    step_times[i].grains() == time and awaited_event(step.cue) == event
+  }
+}
+
 // Returns the time of the step before this one, or else the start.
 pub spec fn time_before(step_times: [Fraction], index: Int) -> Int {
   if 1 <= index <= step_times.size { step_times[index - 1].grains() } else { 0 }
