@@ -76,6 +76,8 @@ Make a fraction with `Fraction::new`, and don't change its fields. Rust's `==`, 
 - **Each step falls on its own cue,** at the start or when something is seen. A step on an event
   waits for the next time that it happens, and is only taken at once if it has just happened and
   isn't coming again. A step on an amount is taken as soon as just that much is left.
+- **An event cues one step at most.** No two steps at the same time wait for the same event, and a
+  wait for nothing to be left counts as one for the prop to run out.
 - **Each action is done at its step's time,** in order, and changes only the props that it names. A
   pour stops where it was told to. If it moves any water, it stops with a jug empty, full or at a
   mark.

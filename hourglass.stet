@@ -6,7 +6,7 @@ import ./src/fraction { Fraction, Overflow }
 import ./src/plan { Step }
 import ./src/props { Prop, hides_uneven_candles, reads_uneven_candle }
 import ./src/refusal { Guess, Mistake, Reason, Refusal }
-import ./src/room { Room }
+import ./src/room { Room, uses_up }
 import ./src/scenes { Scene, all_find_their_cues, is_true_account }
 import ./src/timeline {
   Timeline, all_fall_on_cue, has_their_actions, is_orderly, share_no_event, time_before,

@@ -21,14 +21,15 @@ pub type Event =
 pub type Cue =
   // At the same time as the step before, or at the start.
   | now
-  // The next time that this happens. If it won't, but it has just happened, that's now.
+  // The next time that this happens. If it won't, but it has just happened and no step has waited
+  // for it yet, that's now.
   | on(Event)
   // This long after the start.
   | at(Fraction)
   // This long after the step before, or after the start.
   | after(Fraction)
   // When a prop has this much left: a glass's time still to run, a jug's water, or a share of a
-  // candle's length. For zero, that's when it runs out, or now if it just has and is still empty.
+  // candle's length. For zero, that's a wait for it to run out, and it has to be empty still.
   | left(PropId, Fraction)
 
 // Where a pour from one jug into another stops. One of them has to end empty, full or at a mark.
@@ -68,6 +69,15 @@ pub type Action =
 // Waits for the cue, and then does the actions in order. A step with no actions just notes the
 // time.
 pub data Step { cue: Cue, actions: List<Action> }
+
+// Returns the event that this waits for. Waiting for nothing to be left is waiting to run out.
+pub fn Cue.event(self) -> Event? {
+  match self {
+    :on(event) => event
+    :left(prop, amount) if amount.is_zero() => Event.runs_out(prop)
+    :now | :at(_) | :after(_) | :left(_, _) => none
+  }
+}
 
 pub fn Event.prop(self) -> PropId {
   // The claims on events go by this too, so a slip here wouldn't show in them.

@@ -20,6 +20,8 @@ pub type Room {
   pub readonly setup: List<Prop>,
   props: List<PropState>,
   pub readonly entries: List<Entry>,
+  // The events that steps have waited for at the present time.
+  pub readonly awaited: Set<Event> = Set(),
   pub readonly scenes: ProofOnly<List<Scene>>,
 }
   claim is_orderly(@entries)
@@ -38,8 +40,21 @@ pub spec fn Room.is_true(self) -> Bool {
     and @scenes[@scenes.size - 1].last() == @props
 }
 
+// No step at this time had waited for the cue's event, and now one has.
+pub spec fn uses_up(cue: Cue, before: Room, after: Room) -> Bool {
+  is_at_once = after.now().grains() == before.now().grains()
+  every event: Event {
+    was_awaited = is_at_once and before.awaited.has(event)
+    if awaited_event(cue) == event {
+      after.awaited.has(event) and not was_awaited
+    } else {
+      after.awaited.has(event) == was_awaited
+    }
+  }
+}
+
 pub fn Room.new(props: [Prop]) -> Room {
-  claim result.is_true()
+  claim result.is_true() and result.awaited.is_empty()
 
   states = props.map(prop => PropState(prop))
   start = Entry { time: zero, events: [], actions: [], left: amounts_left(states) }
@@ -91,6 +106,7 @@ pub fn Room.wait_for(edit self, cue: Cue) {
 
   claim if succeeds and (old self).is_true() { @is_true() and adds_layouts(old @scenes, @scenes) }
 
+  claim if succeeds { uses_up(cue, old self, self) }
   claim if cue is :now { succeeds }
 
   // A cue that's still to come is never called a guess or a mistake, if an event falls on it.
@@ -104,7 +120,12 @@ pub fn Room.wait_for(edit self, cue: Cue) {
   spec began = @now().grains()
   while @now().is_below(due) {
     invariant began <= @now().grains() <= due.grains() and carries_on(old @entries, @entries)
-    invariant if @now().grains() == began { @props == old @props }
+    invariant if @now().grains() == began {
+      @props == old @props and identical(@awaited, old @awaited)
+    } else {
+      @awaited.is_empty()
+    }
+
     invariant @is_waiting_for(cue, due.grains() - @now().grains())
     invariant if began < @now().grains() and @now().grains() == due.grains() {
       suits(cue, true, @props)
@@ -127,6 +148,8 @@ pub fn Room.wait_for(edit self, cue: Cue) {
     @advance_toward(due)
     proof draws_nearer(cue, earlier, self, due.grains())
   }
+
+  if cue.event() is some(event) { @awaited.add(event) }
 }
 
 fn Room.present(self) -> read Entry { @entries[@entries.size - 1] }
@@ -138,7 +161,7 @@ fn Room.time_of(self, cue: Cue) -> Fraction? {
   }
 
   claim if succeeds and result is some(due) and due.grains() == @now().grains() {
-    suits(cue, false, @props)
+    suits(cue, false, @props) and if awaited_event(cue) is some(event) { not @awaited.has(event) }
   }
 
   claim if not fails Overflow(_) {
@@ -184,7 +207,7 @@ fn Room.wait_until(self, event: Event) -> Fraction? {
     return next.wait
   }
 
-  if @present().events.has(event) { zero } else { none }
+  if @present().events.has(event) and not @awaited.has(event) { zero } else { none }
 }
 
 fn Room.wait_until_left(self, id: PropId, amount: Fraction) -> Fraction? {
@@ -215,7 +238,7 @@ fn Room.wait_until_left(self, id: PropId, amount: Fraction) -> Fraction? {
 fn Room.advance_toward(edit self, due: Fraction) {
   claim (old @entries).is_prefix_of(@entries)
   claim if succeeds { @entries == old @entries + [@present()] } else { @entries == old @entries }
-  claim if succeeds { @present().actions.size == 0 }
+  claim if succeeds { @present().actions.size == 0 and @awaited.is_empty() }
   claim if succeeds { (old self).now().grains() < @now().grains() <= due.grains() }
   claim if succeeds {
     time_passes(@now().grains() - (old self).now().grains(), old @props, @props, @present().events)
@@ -242,6 +265,7 @@ fn Room.advance_toward(edit self, due: Fraction) {
   proof soonest_come_true(forecasts, wait, old @props, @props, events)
   proof is_still_due(due.grains() - (old self).now().grains(), wait.grains(), old @props, @props)
   @entries.push(Entry { time, events, actions: [], left: amounts_left(@props) })
+  @awaited.clear()
   @scenes = proof_only(@scenes + [Scene { layouts: [@props] }])
 }
 

@@ -24,8 +24,9 @@ test "an entry says what's left after its actions, but not of an uneven candle" 
 }
 
 test "an amount is a cue if an event falls on it" {
-  cue: Cue = each(:left(0, zero), :left(1, whole(3)), :left(2, half), :left(3, whole(3)))
+  cue: Cue = each(:left(1, whole(3)), :left(2, half), :left(3, whole(3)))
   expect times(props, [start, step(cue), step(cue)]) == "0 4 4"
+  expect times(props, [start, step(:left(0, zero)), step(cue)]) == "0 4 4"
 }
 
 test "any other amount is a guess" {
@@ -47,18 +48,23 @@ test "anyone can see that none of an uneven candle is left" {
 }
 
 test "a glass that ran out, but now lies full on its side, never has nothing left" {
-  steps = [start, when_out(0, [:flip(0), :lay_down(0)]), step(:left(0, zero))]
+  cue: Cue = each(:on(:runs_out(0)), :at(whole(4)))
+  steps = [start, step(cue, [:flip(0), :lay_down(0)]), step(:left(0, zero))]
   expect play(props, steps[..2]).entries[1].left[0] == whole(4)
   expect refusal_of(props, steps) == (2, :mistake(:never_comes))
 }
 
-test "any prop that has just run out, and is still empty, has nothing left" {
+test "any prop that has just run out, and is still empty, has nothing left for one step" {
   (id, time) = each((0, 4), (2, 8), (3, 10), (4, 8))
-  expect times(props, [start, when_out(id), step(:left(id, zero))]) == "0 {time} {time}"
+  after = step(:left(id, zero))
+  expect times(props, [start, step(:at(whole(time))), after]) == "0 {time} {time}"
+  expect refusal_of(props, [start, when_out(id), after]) == (2, :mistake(:never_comes))
 }
 
 test "a glass that's flipped as it runs out has nothing left when it's next empty" {
   after = step(:left(0, zero))
   expect times(props, [start, when_out(0, [:flip(0)]), after]) == "0 4 8"
-  expect times(props, [start, when_out(0, [:flip(0), :flip(0)]), after]) == "0 4 4"
+  expect times(props, [start, step(:at(whole(4)), [:flip(0), :flip(0)]), after]) == "0 4 4"
+  expect refusal_of(props, [start, when_out(0, [:flip(0), :flip(0)]), after])
+    == (2, :mistake(:never_comes))
 }

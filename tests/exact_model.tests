@@ -3,7 +3,7 @@
 // could be seen, and a watcher notes what has changed.
 
 import ./ratio { Ratio, exact, exactly }
-import /src/fraction { Fraction }
+import /src/fraction { Fraction, zero }
 import /src/plan { Action, Cue, Event, PropId, Step, Until }
 import /src/props { Prop }
 import /src/refusal { Reason }
@@ -22,6 +22,8 @@ pub type ExactModel {
   columns: List<Column>,
   time: Ratio,
   pub entries: List<Entry>,
+  // The time and the cue of each step so far.
+  taken: List<(Ratio, Cue)> = [],
   // Whether the last step needed a fraction that doesn't fit, out of those that NOTES.md lists.
   pub may_overflow: Bool = false,
 }
@@ -173,6 +175,7 @@ pub fn ExactModel.take_step(edit self, step: Step) fails Reason {
     @pass(wait)
   }
 
+  @taken.push((@time, step.cue))
   for action in step.actions { @act(action) }
   last = @entries.size - 1
   @entries[last].actions.extend(step.actions)
@@ -267,7 +270,9 @@ fn ExactModel.time_to_see(edit self, event: Event) -> Ratio? fails Reason {
     if column.run(id, wait).has(event) { return time }
   }
 
-  if @present().events.has(event) { @time } else { none }
+  is_used = @taken.has((@time, :on(event)))
+    or (event is :runs_out(_) and @taken.has((@time, :left(id, zero))))
+  if @present().events.has(event) and not is_used { @time } else { none }
 }
 
 fn ExactModel.glass(self, id: PropId) -> edit Column fails Reason {

@@ -24,7 +24,13 @@ type Thing {
   burned_from_top: Int = 0,
 }
 
-pub type Model { things: List<Thing>, tick: Int = 0, pub entries: List<Entry> = [] }
+pub type Model {
+  things: List<Thing>,
+  tick: Int = 0,
+  pub entries: List<Entry> = [],
+  // Each event that has cued a step, with its tick.
+  used: List<(Event, Int)> = [],
+}
 
 fn count(amount: Fraction, per_unit: Int) -> Int {
   require amount.numerator * per_unit % amount.denominator == 0
@@ -172,7 +178,8 @@ fn Model.wait_to_see(edit self, event: Event) fails Reason {
   }
 
   @watch(model => model.sees(event))
-  if not @sees(event) { fail :mistake(:never_comes) }
+  if not @sees(event) or @used.has((event, @tick)) { fail :mistake(:never_comes) }
+  @used.push((event, @tick))
 }
 
 fn Model.act(edit self, action: Action) fails Reason {

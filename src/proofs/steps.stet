@@ -2,8 +2,11 @@
 
 part of hourglass
 
+import /src/plan { Event }
 import /src/scenes { adds_layouts, finds_cue, is_acted_out, suits }
-import /src/timeline { actions_at, adds_actions, carries_on, falls_on, still_falls_on }
+import /src/timeline {
+  actions_at, adds_actions, awaited_event, carries_on, falls_on, is_awaited_at, still_falls_on,
+}
 
 // What `play` claims, of the steps that have been taken.
 spec fn is_played(steps: [Step], step_times: [Fraction], room: Room) -> Bool {
@@ -16,6 +19,17 @@ spec fn is_played(steps: [Step], step_times: [Fraction], room: Room) -> Bool {
     and has_their_actions(room.entries, steps, step_times)
     and all_fall_on_cue(steps, step_times, room.entries)
     and all_find_their_cues(steps, step_times, room.entries, room.scenes)
+    and share_no_event(steps, step_times)
+    and knows_awaited(steps, step_times, room)
+}
+
+// The room has just those events that the steps at its time have waited for.
+spec fn knows_awaited(steps: [Step], step_times: [Fraction], room: Room) -> Bool {
+  opaque
+
+  every event: Event {
+    room.awaited.has(event) == is_awaited_at(room.now().grains(), event, steps, step_times)
+  }
 }
 
 // What `take_step` does to the room.
@@ -25,6 +39,7 @@ spec fn is_taken(step: Step, before: Room, after: Room) -> Bool {
     and adds_actions(step.actions, before.entries, after.entries)
     and falls_on(step.cue, before.now().grains(), after.now().grains(), after.entries)
     and adds_layouts(before.scenes, after.scenes)
+    and uses_up(step.cue, before, after)
     and finds_cue(
       step.cue,
       before.now().grains(),
@@ -63,6 +78,7 @@ proof fn one_more_step(steps: [Step], times: [Fraction], step: Step, before: Roo
   require is_played(steps, times, before), is_taken(step, before, after)
   claim is_played(steps + [step], times + [after.now()], after)
 
+  one_more_wait(steps, times, step, before, after)
   (all_steps, all_times) = (steps + [step], times + [after.now()])
   prove all_steps[..steps.size] == steps and all_times[..steps.size] == times
   prove every i, entry in after.entries {
@@ -97,6 +113,20 @@ proof fn one_more_step(steps: [Step], times: [Fraction], step: Step, before: Roo
     done = actions_at(times[i].grains(), steps[..i], times[..i]).size
     still_finds_cue(earlier.cue, time_before(times, i), times[i].grains(), done, before, after)
   }
+}
+
+proof fn one_more_wait(steps: [Step], times: [Fraction], step: Step, before: Room, after: Room) {
+  require share_no_event(steps, times), knows_awaited(steps, times, before)
+  require every time in times {
+    time.grains() <= before.now().grains() <= after.now().grains()
+  }
+
+  require uses_up(step.cue, before, after)
+  claim share_no_event(steps + [step], times + [after.now()])
+  claim knows_awaited(steps + [step], times + [after.now()], after)
+
+  (all_steps, all_times) = (steps + [step], times + [after.now()])
+  prove all_steps[..steps.size] == steps and all_times[..steps.size] == times
 }
 
 proof fn still_finds_cue(
