@@ -13,7 +13,9 @@ import ./plan { Action, Cue, Event, PropId }
 import ./props { Prop, PropState, apply, hides_uneven_candles, prop_at, reads_uneven_candle }
 import ./refusal { Guess, Mistake }
 import ./scenes { Scene, adds_layouts, has_effects, is_true_account, suits }
-import ./timeline { Entry, adds_actions, awaited_event, carries_on, falls_on, is_orderly }
+import ./timeline {
+  Entry, adds_actions, awaited_event, carries_on, falls_on, follows_pour, is_orderly,
+}
 
 // `setup` is the props as they were given. It and `scenes` are there for the claims to refer to.
 pub type Room {
@@ -51,6 +53,18 @@ pub spec fn uses_up(cue: Cue, before: Room, after: Room) -> Bool {
       after.awaited.has(event) == was_awaited
     }
   }
+}
+
+// A prop has just the amount that the cue waits for. If that's nothing, it has just been drained or
+// poured from, or else it has just run out, and no step has waited for that yet.
+spec fn Room.shows_amount(self, cue: Cue) -> Bool {
+  :left(id, amount) = cue else return false
+  id < @props.size
+    and amount_in(@props[id]) == amount.grains()
+    and not reads_uneven_candle(cue, @setup)
+    and (amount.numerator > 0
+      or follows_pour(cue, @present().actions)
+      or (@present().events.has(:runs_out(id)) and not @awaited.has(:runs_out(id))))
 }
 
 pub fn Room.new(props: [Prop]) -> Room {
@@ -108,6 +122,9 @@ pub fn Room.wait_for(edit self, cue: Cue) {
 
   claim if succeeds { uses_up(cue, old self, self) }
   claim if cue is :now { succeeds }
+
+  // A step on an amount that's there to be seen is taken at once.
+  claim if (old self).shows_amount(cue) { succeeds and @now() == (old self).now() }
 
   // A cue that's still to come is never called a guess or a mistake, if an event falls on it.
   claim if fails Guess(_) or fails Mistake(_) {

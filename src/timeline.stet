@@ -1,7 +1,7 @@
 // What happened when a plan was played out.
 
 import ./fraction { Fraction }
-import ./plan { Action, Cue, Event, Step }
+import ./plan { Action, Cue, Event, PropId, Step }
 
 // All that happened at one time.
 pub data Entry {
@@ -33,6 +33,17 @@ pub spec fn is_orderly(entries: [Entry]) -> Bool {
 pub spec fn awaited_event(cue: Cue) -> Event? {
   if cue is :left(id, amount) and amount.numerator == 0 { return Event.runs_out(id) }
   if cue is :on(event) { event } else { none }
+}
+
+// The cue waits for nothing to be left of a jug, which one of the actions drains or pours from.
+pub spec fn follows_pour(cue: Cue, actions: [Action]) -> Bool {
+  cue is :left(id, amount) and amount.numerator == 0 and takes_from(actions, id)
+}
+
+pub spec fn takes_from(actions: [Action], jug: PropId) -> Bool {
+  any action in actions {
+    action is :drain(id) | :drain_to(id, _) | :pour(id, _, _) and id == jug
+  }
 }
 
 // `time` is when the cue says, after a step at `previous`. For an event, that's a time when it's
