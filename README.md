@@ -58,6 +58,10 @@ A step waits for its cue, which is `Now` or `On` an event, and then acts. A cue 
 (`At`, `After`) or an amount (`Left`), which is a guess unless it falls at the start or on an event.
 A pour is a guess unless it stops with a jug empty, full or at a mark.
 
+An event cues one step at most, so a second wait for a glass that wasn't flipped is a mistake.
+Emptying a jug is no event, but `Left` with zero is met at once by a jug that has just been drained
+or poured out.
+
 A `Timeline` has the time of each step, and an entry for the start and for each time that something
 was seen, with what was done and what was left. A `Refusal` names a step, and says whether it's a
 `Guess`, a `Mistake` that can't be done at all, or an `Overflow` of a 64-bit fraction. A prop that
@@ -75,9 +79,11 @@ Make a fraction with `Fraction::new`, and don't change its fields. Rust's `==`, 
   entry, each entry after the first has one, and each amount that's given is right.
 - **Each step falls on its own cue,** at the start or when something is seen. A step on an event
   waits for the next time that it happens, and is only taken at once if it has just happened and
-  isn't coming again. A step on an amount is taken as soon as just that much is left.
+  isn't coming again. A step on an amount is taken as soon as just that much is left. If that's
+  nothing, the prop is empty, and at that time has run out, or been drained or poured from.
 - **An event cues one step at most.** No two steps at the same time wait for the same event, and a
-  wait for nothing to be left counts as one for the prop to run out.
+  wait for nothing to be left counts as one for the prop to run out. The one exception is that the
+  later step may wait for a jug to be empty that has just been drained or poured from.
 - **Each action is done at its step's time,** in order, and changes only the props that it names. A
   pour stops where it was told to. If it moves any water, it stops with a jug empty, full or at a
   mark.
@@ -91,18 +97,22 @@ Each sum, difference, product and quotient of fractions is exact and in lowest t
 only if its answer doesn't fit. `is_below` and `==` compare values, and so does comparing two
 fractions' fields in turn, which is how Rust orders them.
 
-Two things are proved of the parts of `play` that judge a cue and an action. `Now` is never refused,
-and a cue that's still to come isn't called a guess or a mistake if an event falls on it, unless it
-goes by an uneven candle's length. An action is only called a guess or a mistake if there's no sound
-way to do it.
+These are proved of the parts of `play` that judge a cue and an action:
 
-"True" and "sound" mean what src/physics.stet, src/effects.stet and src/scenes.stet say. The proofs
-leave out running out of memory or time.
+- `Now` is never refused, and a cue that's still to come isn't called a guess or a mistake if an
+  event falls on it, unless it goes by an uneven candle's length.
+- A step on an amount that a prop already has is taken at once, with the same exception. If that's
+  nothing, the prop has to have just been drained or poured from, or to have just run out with no
+  step waiting for that yet.
+- An action is only called a guess or a mistake if there's no sound way to do it.
+
+"True" and "sound" mean what src/physics.stet, src/effects.stet, src/scenes.stet and
+src/timeline.stet say. The proofs leave out running out of memory or time.
 
 ## What's only tested
 
-- That a sound plan is accepted as a whole, including a step whose cue names the present moment in
-  any way but `Now`.
+- That a sound plan is accepted as a whole, including a step whose cue names the present moment by
+  the clock or by an event.
 - Which step a refusal names, its reason and its wording.
 - That a step overflows only if one of the fractions that NOTES.md lists doesn't fit. Those aren't
   all in the timeline, so a plan with huge numbers can be refused though its timeline would fit.

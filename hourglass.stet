@@ -6,7 +6,7 @@ import ./src/fraction { Fraction, Overflow }
 import ./src/plan { Step }
 import ./src/props { Prop, hides_uneven_candles, reads_uneven_candle }
 import ./src/refusal { Guess, Mistake, Reason, Refusal }
-import ./src/room { Room, uses_up }
+import ./src/room { Room, goes_by_pour, uses_up }
 import ./src/scenes { Scene, all_find_their_cues, is_true_account }
 import ./src/timeline {
   Timeline, all_fall_on_cue, has_their_actions, is_orderly, share_no_event, time_before,
@@ -43,7 +43,7 @@ export fn play(props: [Prop], steps: [Step]) -> Timeline fails Refusal {
       == time_before(result.step_times, steps.size)
   }
 
-  // An event that happens once cues one step at most.
+  // An event that happens once cues one step at most. A jug that's poured out may cue any number.
   claim if succeeds { share_no_event(steps, result.step_times) }
 
   // Each entry has the actions of the steps at its time, in order, and no others.

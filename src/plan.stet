@@ -29,7 +29,8 @@ pub type Cue =
   // This long after the step before, or after the start.
   | after(Fraction)
   // When a prop has this much left: a glass's time still to run, a jug's water, or a share of a
-  // candle's length. For zero, that's a wait for it to run out, and it has to be empty still.
+  // candle's length. For zero, that's now if it's an empty jug that was drained or poured from at
+  // this time. Otherwise it's a wait for the prop to run out, and it has to be empty still.
   | left(PropId, Fraction)
 
 // Where a pour from one jug into another stops. One of them has to end empty, full or at a mark.
@@ -76,6 +77,15 @@ pub fn Cue.event(self) -> Event? {
     :on(event) => event
     :left(prop, amount) if amount.is_zero() => Event.runs_out(prop)
     :now | :at(_) | :after(_) | :left(_, _) => none
+  }
+}
+
+// Returns the jug that this drains or pours from.
+pub fn Action.source(self) -> PropId? {
+  match self {
+    :drain(jug) | :drain_to(jug, _) | :pour(jug, _, _) => jug
+    :fill(_) | :fill_to(_, _) => none
+    :flip(_) | :lay_down(_) | :stand_up(_) | :light(_, _) | :snuff(_, _) => none
   }
 }
 

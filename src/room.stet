@@ -4,7 +4,7 @@
 part proofs/cues
 
 import ./forecast { Forecast, events_due, shortest_wait }
-import ./fraction { Fraction, Overflow, equal_values_are_equal, zero }
+import ./fraction { Fraction, Overflow, equal_values_are_equal, only_one_has_its_value, zero }
 import ./physics {
   Wait, all_last_until_soonest, foretells_all, has_event_after, is_due, is_due_once, is_foretold,
   is_still_due, lasts_for, runs_for, soonest_come_true, time_passes,
@@ -14,7 +14,7 @@ import ./props { Prop, PropState, apply, hides_uneven_candles, prop_at, reads_un
 import ./refusal { Guess, Mistake }
 import ./scenes { Scene, adds_layouts, has_effects, is_true_account, suits }
 import ./timeline {
-  Entry, adds_actions, awaited_event, carries_on, falls_on, follows_pour, is_orderly,
+  Entry, adds_actions, awaited_event, carries_on, falls_on, follows_pour, is_orderly, takes_from,
 }
 
 // `setup` is the props as they were given. It and `scenes` are there for the claims to refer to.
@@ -24,6 +24,8 @@ pub type Room {
   pub readonly entries: List<Entry>,
   // The events that steps have waited for at the present time.
   pub readonly awaited: Set<Event> = Set(),
+  // The jugs that have been drained or poured from at the present time.
+  poured_from: Set<PropId> = Set(),
   pub readonly scenes: ProofOnly<List<Scene>>,
 }
   claim is_orderly(@entries)
@@ -33,6 +35,9 @@ pub type Room {
   claim @props.size == @setup.size
     and every id, prop in @props { prop.is_uneven_candle() == @setup[id].burns_unevenly() }
   claim every entry in @entries { hides_uneven_candles(entry.left, @setup) }
+  claim every id: PropId {
+    @poured_from.has(id) == takes_from(@entries[@entries.size - 1].actions, id)
+  }
   claim every method { @setup == old @setup }
 
 // This isn't a claim on the type, since a step that's refused can leave the room halfway changed.
@@ -42,13 +47,18 @@ pub spec fn Room.is_true(self) -> Bool {
     and @scenes[@scenes.size - 1].last() == @props
 }
 
-// No step at this time had waited for the cue's event, and now one has.
+// The step was taken at once, for a jug that had just been drained or poured from.
+pub spec fn goes_by_pour(cue: Cue, before: Room, after: Room) -> Bool {
+  after.now().grains() == before.now().grains() and follows_pour(cue, before.present().actions)
+}
+
+// A step at this time has now waited for the cue's event. None had before, unless a pour cued this.
 pub spec fn uses_up(cue: Cue, before: Room, after: Room) -> Bool {
   is_at_once = after.now().grains() == before.now().grains()
   every event: Event {
     was_awaited = is_at_once and before.awaited.has(event)
     if awaited_event(cue) == event {
-      after.awaited.has(event) and not was_awaited
+      after.awaited.has(event) and (not was_awaited or goes_by_pour(cue, before, after))
     } else {
       after.awaited.has(event) == was_awaited
     }
@@ -103,6 +113,7 @@ pub fn Room.act(edit self, actions: [Action]) {
   edit present = @entries[@entries.size - 1]
   present.actions.extend(actions)
   present.left = amounts_left(@props)
+  @poured_from.extend(actions.filter_map(action => action.source()))
   @scenes = proof_only(@scenes[..max(@scenes.size - 1, 0)] + [scene])
 }
 
@@ -111,7 +122,8 @@ pub fn Room.wait_for(edit self, cue: Cue) {
   claim (old @entries).is_prefix_of(@entries)
   claim carries_on(old @entries, @entries) and adds_actions([], old @entries, @entries)
   claim if succeeds {
-    falls_on(cue, (old self).now().grains(), @now().grains(), @entries)
+    goes_by_pour(cue, old self, self)
+      or falls_on(cue, (old self).now().grains(), @now().grains(), @entries)
   }
 
   claim if succeeds {
@@ -140,7 +152,7 @@ pub fn Room.wait_for(edit self, cue: Cue) {
     invariant if @now().grains() == began {
       @props == old @props and identical(@awaited, old @awaited)
     } else {
-      @awaited.is_empty()
+      @awaited.is_empty() and @present().actions.size == 0
     }
 
     invariant @is_waiting_for(cue, due.grains() - @now().grains())
@@ -178,7 +190,10 @@ fn Room.time_of(self, cue: Cue) -> Fraction? {
   }
 
   claim if succeeds and result is some(due) and due.grains() == @now().grains() {
-    suits(cue, false, @props) and if awaited_event(cue) is some(event) { not @awaited.has(event) }
+    suits(cue, false, @props)
+      and if awaited_event(cue) is some(event) {
+        not @awaited.has(event) or follows_pour(cue, @present().actions)
+      }
   }
 
   claim if not fails Overflow(_) {
@@ -187,6 +202,10 @@ fn Room.time_of(self, cue: Cue) -> Fraction? {
         succeeds and result is some(due) and due.grains() == @now().grains() + wait.grains
       }
     }
+  }
+
+  claim if @shows_amount(cue) { succeeds and result == @now() } by {
+    only_one_has_its_value(@now())
   }
 
   match cue {
@@ -229,6 +248,7 @@ fn Room.wait_until(self, event: Event) -> Fraction? {
 
 fn Room.wait_until_left(self, id: PropId, amount: Fraction) -> Fraction? {
   claim if succeeds and result is some(wait) { @is_waiting_for(:left(id, amount), wait.grains()) }
+  claim if @shows_amount(:left(id, amount)) { succeeds and result == zero }
   claim if not fails Overflow(_) {
     every wait: Wait {
       if @comes_after(:left(id, amount), wait.grains) {
@@ -239,6 +259,7 @@ fn Room.wait_until_left(self, id: PropId, amount: Fraction) -> Fraction? {
 
   prop = prop_at(@props, id)
   if amount.is_zero() {
+    if prop.is_empty() and @poured_from.has(id) { return zero }
     wait = try @wait_until(:runs_out(id))
 
     // A glass that has just run out may since have been flipped and laid down.
@@ -283,6 +304,7 @@ fn Room.advance_toward(edit self, due: Fraction) {
   proof is_still_due(due.grains() - (old self).now().grains(), wait.grains(), old @props, @props)
   @entries.push(Entry { time, events, actions: [], left: amounts_left(@props) })
   @awaited.clear()
+  @poured_from.clear()
   @scenes = proof_only(@scenes + [Scene { layouts: [@props] }])
 }
 

@@ -67,18 +67,29 @@ pub spec fn falls_on(cue: Cue, previous: Int, time: Int, entries: [Entry]) -> Bo
   }
 }
 
+// The step is taken at once, and follows a pour by an earlier step at the same time.
+pub spec fn is_cued_by_pour(index: Int, steps: [Step], step_times: [Fraction]) -> Bool {
+  opaque
+
+  if step_times.size != steps.size or not (0 <= index < steps.size) { return false }
+  time = step_times[index].grains()
+  time == time_before(step_times, index)
+    and follows_pour(steps[index].cue, actions_at(time, steps[..index], step_times[..index]))
+}
+
 pub spec fn all_fall_on_cue(steps: [Step], step_times: [Fraction], entries: [Entry]) -> Bool {
   step_times.size == steps.size and every i, step in steps {
-    falls_on(step.cue, time_before(step_times, i), step_times[i].grains(), entries)
+    is_cued_by_pour(i, steps, step_times)
+      or falls_on(step.cue, time_before(step_times, i), step_times[i].grains(), entries)
   }
 }
 
-// No two steps at the same time wait for the same event.
+// No two steps at the same time wait for the same event, unless a pour cues the later one.
 pub spec fn share_no_event(steps: [Step], step_times: [Fraction]) -> Bool {
   opaque
 
   step_times.size == steps.size and every i, step in steps {
-    if awaited_event(step.cue) is some(event) {
+    if awaited_event(step.cue) is some(event) and not is_cued_by_pour(i, steps, step_times) {
       not is_awaited_at(step_times[i].grains(), event, steps[..i], step_times[..i])
     }
   }

@@ -233,6 +233,11 @@ fn ExactModel.time_of(edit self, cue: Cue) -> Ratio? fails Reason {
     :after(wait) => @time.plus(exact(wait))
     :on(event) => @time_to_see(event)
     :left(id, amount) if amount.numerator == 0 => {
+      is_tipped = @present().actions.any(action => {
+        action is :drain(jug) | :drain_to(jug, _) | :pour(jug, _, _) and jug == id
+      })
+
+      if is_tipped and @column(id).is_empty() { return @time }
       is_stuck = @column(id).speed().sign() == 0 and not @column(id).is_empty()
       if is_stuck { none } else { @time_to_see(:runs_out(id)) }
     }

@@ -22,13 +22,15 @@ type Thing {
   is_lying: Bool = false,
   is_lit: [Bool; 2] = [false, false],
   burned_from_top: Int = 0,
+  // The last tick at which it was drained or poured from.
+  tipped_at: Int? = none,
 }
 
 pub type Model {
   things: List<Thing>,
   tick: Int = 0,
   pub entries: List<Entry> = [],
-  // Each event that has cued a step, with its tick.
+  // Each event that a step has waited for, with the step's tick.
   used: List<(Event, Int)> = [],
 }
 
@@ -135,6 +137,10 @@ fn Model.sees(self, event: Event) -> Bool {
   @entries.last() is some(entry) and entry.events.has(event) and entry.time == @time()
 }
 
+fn Model.is_tipped_out(self, id: PropId) -> Bool {
+  @things[id].grains == 0 and @things[id].tipped_at == @tick
+}
+
 // Lets ticks go by until the cue has come. If it never does, nothing changes.
 fn Model.watch(edit self, has_come: fn(Model) -> Bool) {
   var later = copy self
@@ -162,6 +168,8 @@ fn Model.wait_for(edit self, cue: Cue) fails Reason {
     :at(time) => @wait_until(model => model.time() == time)
     :after(wait) => @wait_until(model => model.tick == began + count(wait, ticks_per_minute))
     :on(event) => @wait_to_see(event)
+    :left(id, amount) if amount.numerator == 0 and @is_tipped_out(id) =>
+      @used.push((:runs_out(id), @tick))
     :left(id, amount) if amount.numerator == 0 => {
       @wait_to_see(:runs_out(id))
       @wait_until(model => model.things[id].grains == 0)
@@ -216,7 +224,11 @@ fn drops_to_pour(source: Thing, target: Thing, until: Until) -> Int {
 
 // Water comes from the tap if `from` is none, and goes down the drain if `into` is.
 fn Model.move_water(edit self, from: PropId?, into: PropId?, drops: Int) fails Reason {
-  if from is some(id) { @things[id].grains -= drops }
+  if from is some(id) {
+    @things[id].grains -= drops
+    @things[id].tipped_at = @tick
+  }
+
   if into is some(id) { @things[id].grains += drops }
 
   jugs = [from, into].filter_map(id => id).map(id => @things[id])

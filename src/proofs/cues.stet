@@ -23,7 +23,12 @@ spec fn Room.is_waiting_for(self, cue: Cue, wait: Int) -> Bool {
   if awaited_event(cue) is some(event) {
     id = event.prop()
     is_seen = id < @props.size
-      and if wait == 0 { @present().events.has(event) } else { is_due(event, @props[id], wait) }
+      and if wait == 0 {
+        @present().events.has(event) or follows_pour(cue, @present().actions)
+      } else {
+        is_due(event, @props[id], wait)
+      }
+
     if not is_seen { return false }
   }
 

@@ -5,7 +5,8 @@ part of hourglass
 import /src/plan { Event }
 import /src/scenes { adds_layouts, finds_cue, is_acted_out, suits }
 import /src/timeline {
-  actions_at, adds_actions, awaited_event, carries_on, falls_on, is_awaited_at, still_falls_on,
+  actions_at, adds_actions, awaited_event, carries_on, falls_on, is_awaited_at, is_cued_by_pour,
+  still_falls_on,
 }
 
 // What `play` claims, of the steps that have been taken.
@@ -37,7 +38,8 @@ spec fn is_taken(step: Step, before: Room, after: Room) -> Bool {
   after.is_true()
     and carries_on(before.entries, after.entries)
     and adds_actions(step.actions, before.entries, after.entries)
-    and falls_on(step.cue, before.now().grains(), after.now().grains(), after.entries)
+    and (goes_by_pour(step.cue, before, after)
+      or falls_on(step.cue, before.now().grains(), after.now().grains(), after.entries))
     and adds_layouts(before.scenes, after.scenes)
     and uses_up(step.cue, before, after)
     and finds_cue(
@@ -78,6 +80,7 @@ proof fn one_more_step(steps: [Step], times: [Fraction], step: Step, before: Roo
   require is_played(steps, times, before), is_taken(step, before, after)
   claim is_played(steps + [step], times + [after.now()], after)
 
+  same_pours(steps, times, step, before, after)
   one_more_wait(steps, times, step, before, after)
   (all_steps, all_times) = (steps + [step], times + [after.now()])
   prove all_steps[..steps.size] == steps and all_times[..steps.size] == times
@@ -89,7 +92,8 @@ proof fn one_more_step(steps: [Step], times: [Fraction], step: Step, before: Roo
   }
 
   prove every i, earlier in steps {
-    falls_on(earlier.cue, time_before(all_times, i), all_times[i].grains(), after.entries)
+    is_cued_by_pour(i, steps, times)
+      or falls_on(earlier.cue, time_before(all_times, i), all_times[i].grains(), after.entries)
   } by {
     still_falls_on(
       earlier.cue,
@@ -115,16 +119,30 @@ proof fn one_more_step(steps: [Step], times: [Fraction], step: Step, before: Roo
   }
 }
 
-proof fn one_more_wait(steps: [Step], times: [Fraction], step: Step, before: Room, after: Room) {
-  require share_no_event(steps, times), knows_awaited(steps, times, before)
-  require every time in times {
-    time.grains() <= before.now().grains() <= after.now().grains()
+// The room and the plan agree on whether a pour cues the new step, and earlier steps don't change.
+proof fn same_pours(steps: [Step], times: [Fraction], step: Step, before: Room, after: Room) {
+  spec all_steps = steps + [step]
+  spec all_times = times + [after.now()]
+
+  require is_played(steps, times, before)
+
+  claim is_cued_by_pour(steps.size, all_steps, all_times) == goes_by_pour(step.cue, before, after)
+  claim every i in 0..steps.size {
+    is_cued_by_pour(i, all_steps, all_times) == is_cued_by_pour(i, steps, times)
+  } by {
+    prove all_steps[..i] == steps[..i] and all_times[..i] == times[..i]
   }
 
+  prove all_steps[..steps.size] == steps and all_times[..steps.size] == times
+}
+
+proof fn one_more_wait(steps: [Step], times: [Fraction], step: Step, before: Room, after: Room) {
+  require is_played(steps, times, before), before.now().grains() <= after.now().grains()
   require uses_up(step.cue, before, after)
   claim share_no_event(steps + [step], times + [after.now()])
   claim knows_awaited(steps + [step], times + [after.now()], after)
 
+  same_pours(steps, times, step, before, after)
   (all_steps, all_times) = (steps + [step], times + [after.now()])
   prove all_steps[..steps.size] == steps and all_times[..steps.size] == times
 }

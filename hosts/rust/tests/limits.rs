@@ -70,6 +70,15 @@ fn a_long_plan_does_not_drift() {
 }
 
 #[test]
+fn a_long_plan_may_stay_at_one_time() {
+    let jug = Prop::Jug(Jug::with_defaults(whole(3)));
+    let mut steps = vec![Step { cue: Cue::Now, actions: vec![Action::Fill(1)] }; 100_000];
+    steps.push(Step { cue: Cue::Now, actions: vec![Action::Drain(0)] });
+    steps.extend(vec![Step { cue: Cue::Left(0, whole(0)), actions: vec![] }; 100_000]);
+    assert_eq!(play(&[jug.clone(), jug], &steps).unwrap().entries.len(), 1);
+}
+
+#[test]
 fn a_crowded_room_reports_each_tie_together() {
     let marks = (1..100).map(whole).collect();
     let jug = Jug { capacity: whole(100), water: whole(100), leak: fraction(3, 7), marks };
