@@ -1,11 +1,6 @@
 # Notes
 
 ## Open questions
-- **May a reader word a step by the clock, or by eye?** "After three minutes" and "when the jug is half full" are accepted if an event falls at exactly that time, since the solver could watch for that instead. Otherwise they're guesses. The length of an uneven candle is a guess even then.
-- **How does a jug leak?** At a steady rate, whatever its level, and onto the floor. Its drips can't be caught in another jug.
-- **Can a solver compare two props by eye,** such as two candles of the same height? No. Only an end, a brim or a mark that came with the prop can be recognized, and a solver can't add marks.
-- **Is there always a tap, a drain and a match?** Yes, and a glass may be laid on its side. If a puzzle forbids one of those, the caller has to turn that action away.
-- **May a sound plan be refused as an overflow, when every number in its timeline would fit?** Yes, if a fraction on the way doesn't, such as the wait for an event that would come after the last step. The last rule below lists them. An unsound step can be called an overflow in the same way. Judging every such plan would take fractions of any size inside the library.
 - **Is it enough that Rust orders every fraction that the library makes?** The crate's fields are public, so a caller can still write over a fraction's numerator, or forge its `rank`. The library turns such a fraction away, but Rust's own comparisons don't call the library, and can get it wrong. Ruling that out would take a hand-written crate around this one, with its own types.
 - **Does a wait for a drained jug to be empty use up its running out?** Yes, since any wait for nothing to be left counts as one for that event. So if a jug leaks dry and is drained at the same time, `On(RunsOut)` and then `Left(jug, 0)` is accepted, but the other order is a mistake.
 
@@ -15,13 +10,17 @@
 3. **The timeline is whole.** It has every event up to the last step, in order and at its true time, and events that happen at the same time are reported together.
 4. **An uneven candle's length tells nothing.** No step may go by it, and no timeline gives it.
 5. **Nothing comes from nowhere.** A flip keeps the sand, and a pour keeps the water.
-6. **A sound solution is accepted,** and an unsound one is refused at its first bad step.
+6. **A sound solution is accepted,** and an unsound one is refused at its first bad step, unless a step overflows.
 7. **Fractions compare by value.** No comparison that compiles gives a wrong answer for two fractions that the library made.
 8. **An event that happens once cues one step at most.**
 9. **A step that waits for nothing to be left is only taken when its prop is empty.**
 
 ## Other rules
 - A glass starts upright with its sand at the bottom, and a candle starts unlit. A jug leaks from the start.
+- A jug leaks at a steady rate, whatever its level, and onto the floor. Its drips can't be caught in another jug.
+- There's always a tap, a drain and a match, and a glass may be laid on its side. If a puzzle forbids one of those, the caller has to turn that action away.
+- A cue by the clock or by eye, such as "after three minutes" or "when the jug is half full", stands only at the start or if an event falls at exactly that time. The length of an uneven candle is a guess even then.
+- Nobody compares two props by eye, or adds a mark. Only an end, a brim or a mark that came with the prop can be recognized.
 - Actions take no time, and happen in the order given. Steps at the same time share one entry.
 - A step waits for the next time that its event happens. If it won't happen again but has just happened, the step is taken at once, unless an earlier step at this time has waited for that same event. Otherwise its cue has gone by, and that's a mistake.
 - Different events that fall together can cue a step each, in any order. Flames meeting and their candle running out are different events. `Now`, `At`, `After` and amounts above zero don't count as waiting for an event.
@@ -31,4 +30,4 @@
 - A candle's mark is a share of its whole length, from the top. It's reached once, by the first flame to get there.
 - An action that changes nothing is allowed, such as lighting a lit end or pouring from an empty jug. Lighting a spent candle is a mistake.
 - Flipping a glass that's on its side stands it the other way up.
-- A step overflows only if one of these doesn't fit: the time of its cue or of the next event; the sand in a bulb, the water in a jug, or the share of a candle that's left or has gone from one end; what a prop loses between two entries; the wait for its cue or for any coming event, and how much sand, water or wax goes until then, in all and for each flame; or what a pour moves, and the space in a jug that it may fill.
+- A step, sound or not, may be refused as an overflow though its timeline would fit, but only if one of these doesn't fit: the time of its cue or of the next event; the sand in a bulb, the water in a jug, or the share of a candle that's left or has gone from one end; what a prop loses between two entries; the wait for its cue or for any coming event, and how much sand, water or wax goes until then, in all and for each flame; or what a pour moves, and the space in a jug that it may fill.
