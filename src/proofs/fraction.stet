@@ -212,6 +212,7 @@ proof fn rank_rounds_down(a: Fraction) {
 proof fn ranks_keep_order(a: Fraction, b: Fraction) {
   claim if a.numerator * b.denominator < b.numerator * a.denominator { a.rank < b.rank }
 
+  // Rounding takes less than 2^-126 from each, which is too little to close the gap between them.
   rank_rounds_down(a)
   rank_rounds_down(b)
   if a.numerator * b.denominator < b.numerator * a.denominator {

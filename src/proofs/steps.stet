@@ -129,8 +129,6 @@ proof fn same_pours(steps: [Step], times: [Fraction], step: Step, before: Room, 
   claim is_cued_by_pour(steps.size, all_steps, all_times) == goes_by_pour(step.cue, before, after)
   claim every i in 0..steps.size {
     is_cued_by_pour(i, all_steps, all_times) == is_cued_by_pour(i, steps, times)
-  } by {
-    prove all_steps[..i] == steps[..i] and all_times[..i] == times[..i]
   }
 
   prove all_steps[..steps.size] == steps and all_times[..steps.size] == times
