@@ -85,6 +85,6 @@ fn take_step(edit room: Room, step: Step) {
 
   room.wait_for(step.cue)
   spec arrived = room
-  room.act(step.actions)
+  for action in step.actions { room.act(action) }
   proof takes_step(step, old room, arrived, room)
 }

@@ -80,6 +80,14 @@ pub fn Cue.event(self) -> Event? {
   }
 }
 
+// Returns the prop that this is done to. For a pour, that's the jug that it goes into.
+pub fn Action.prop(self) -> PropId {
+  match self {
+    :flip(id) | :lay_down(id) | :stand_up(id) | :light(id, _) | :snuff(id, _) => id
+    :fill(id) | :fill_to(id, _) | :drain(id) | :drain_to(id, _) | :pour(_, id, _) => id
+  }
+}
+
 // Returns the jug that this drains or pours from.
 pub fn Action.source(self) -> PropId? {
   match self {

@@ -92,28 +92,23 @@ pub fn Room.new(props: [Prop]) -> Room {
 
 pub fn Room.now(self) -> Fraction { @present().time }
 
-pub fn Room.act(edit self, actions: [Action]) {
+pub fn Room.act(edit self, action: Action) {
   claim @entries.size == (old @entries).size and carries_on(old @entries, @entries)
-  claim if succeeds { adds_actions(actions, old @entries, @entries) }
+  claim if succeeds { adds_actions([action], old @entries, @entries) }
   claim if succeeds and (old self).is_true() { @is_true() and adds_layouts(old @scenes, @scenes) }
 
-  spec earlier = @scenes.last() else Scene { layouts: [] }
-  spec var scene = earlier
-  for at, action in actions {
-    invariant earlier.layouts.is_prefix_of(scene.layouts)
-    invariant if (old self).is_true() {
-      has_effects(@entries[@entries.size - 1].actions + actions[..at], scene)
-        and scene.last() == @props
-    }
-
-    apply(edit @props, action)
-    spec scene = Scene { layouts: scene.layouts + [@props] }
-  }
+  apply(edit @props, action)
 
   edit present = @entries[@entries.size - 1]
-  present.actions.extend(actions)
-  present.left = amounts_left(@props)
-  @poured_from.extend(actions.filter_map(action => action.source()))
+  present.actions.push(action)
+  present.left[action.prop()] = @props[action.prop()].left()
+  if action.source() is some(jug) {
+    present.left[jug] = @props[jug].left()
+    @poured_from.add(jug)
+  }
+
+  spec earlier = @scenes.last() else Scene { layouts: [] }
+  spec scene = Scene { layouts: earlier.layouts + [@props] }
   @scenes = proof_only(@scenes[..max(@scenes.size - 1, 0)] + [scene])
 }
 
