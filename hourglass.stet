@@ -3,14 +3,17 @@
 part src/proofs/steps
 
 import ./src/fraction { Fraction, Overflow }
-import ./src/plan { Step }
+import ./src/ledger { Ledger, deed_of }
+import ./src/plan { Action, Cue, Step }
 import ./src/props { Prop, hides_uneven_candles, reads_uneven_candle }
+import ./src/puzzle { Letter, Puzzle }
 import ./src/refusal { Guess, Mistake, Reason, Refusal }
 import ./src/room { Room, goes_by_pour, uses_up }
 import ./src/scenes { Scene, all_find_their_cues, is_true_account }
 import ./src/timeline {
   Timeline, all_fall_on_cue, has_their_actions, is_orderly, share_no_event, time_before,
 }
+import ./src/verdict { Fault, Objection, Verdict }
 
 // Plays the steps in order, and returns all that happens up to the last one. Fails at the first
 // step that relies on guessing, can't be done, or overflows.
@@ -87,4 +90,58 @@ fn take_step(edit room: Room, step: Step) {
   spec arrived = room
   for action in step.actions { room.act(action) }
   proof takes_step(step, old room, arrived, room)
+}
+
+// Plays a letter's steps as `play` does, and says whether they solve the puzzle.
+export fn judge(puzzle: Puzzle, letter: Letter) -> Verdict {
+  var room = Room(puzzle.props), ledger = Ledger(), step_times = List<Fraction>()
+  for index, step in letter.steps {
+    judge_step(edit room, edit ledger, index, step) catch objection {
+      // The room has gone partway through this step, so the earlier ones are played again.
+      timeline = play(puzzle.props, letter.steps[..index]) catch _ {
+        panic("the earlier steps were sound")
+      }
+
+      return :refused(objection, timeline)
+    }
+
+    step_times.push(room.now())
+  }
+
+  :solved(Timeline { entries: room.entries, step_times }, ledger.tally)
+}
+
+fn judge_step(edit room: Room, edit ledger: Ledger, index: Size, step: Step) fails Objection {
+  judge_cue(edit room, edit ledger, step.cue) catch fault {
+    fail Objection { step: index, action: none, fault }
+  }
+
+  for at, action in step.actions {
+    judge_action(edit room, edit ledger, action) catch fault {
+      fail Objection { step: index, action: at, fault }
+    }
+  }
+}
+
+fn judge_cue(edit room: Room, edit ledger: Ledger, cue: Cue) fails Fault {
+  as_fault(() => room.wait_for(cue))
+  ledger.move_to(room.now(), room.props)
+}
+
+fn judge_action(edit room: Room, edit ledger: Ledger, action: Action) fails Fault {
+  deed = deed_of(action, room.props)
+  as_fault(() => {
+    room.act(action)
+    ledger.charge(deed)
+  })
+}
+
+fn as_fault(work: fn() fails Guess | Mistake | Overflow) fails Fault {
+  work() catch failure {
+    match failure {
+      Guess(guess) => fail :guess(guess)
+      Mistake(mistake) => fail :mistake(mistake)
+      Overflow(_) => fail :overflow
+    }
+  }
 }

@@ -41,6 +41,8 @@ pub fn CandleState.new(candle: Candle) -> CandleState {
 
 pub fn CandleState.is_spent(self) -> Bool { @wax.is_zero() }
 
+pub fn CandleState.is_lit(self, end: End) -> Bool { @state_of(end).is_lit }
+
 pub fn CandleState.is_uneven(self) -> Bool { @burn is :uneven }
 
 // Returns the share of its length that's left, which isn't known of an uneven candle.
@@ -145,7 +147,7 @@ fn CandleState.time_to_burn(self, wax: Fraction) -> Fraction {
   wax.over(Fraction(@flames(), 1)).times(@duration)
 }
 
-fn CandleState.flames(self) -> Int { End.all.count(end => @state_of(end).is_lit) }
+pub fn CandleState.flames(self) -> Int { End.all.count(end => @state_of(end).is_lit) }
 
 fn CandleState.state_of(self, end: End) -> edit EndState {
   match end {

@@ -29,6 +29,10 @@ pub fn PropState.new(prop: Prop) -> PropState {
 
 pub fn PropState.is_uneven_candle(self) -> Bool { self is :candle(candle) and candle.is_uneven() }
 
+pub fn PropState.flames(self) -> Int {
+  if self is :candle(candle) { candle.flames() } else { 0 }
+}
+
 pub fn PropState.has_mark(self, mark: Fraction) -> Bool {
   match self {
     :glass(_) => false

@@ -20,7 +20,7 @@ import ./timeline {
 // `setup` is the props as they were given. It and `scenes` are there for the claims to refer to.
 pub type Room {
   pub readonly setup: List<Prop>,
-  props: List<PropState>,
+  pub readonly props: List<PropState>,
   pub readonly entries: List<Entry>,
   // The events that steps have waited for at the present time.
   pub readonly awaited: Set<Event> = Set(),

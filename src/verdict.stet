@@ -1,0 +1,28 @@
+// What the columnist is told about a letter.
+
+import ./fraction { Fraction, zero }
+import ./refusal { Guess, Mistake }
+import ./timeline { Timeline }
+
+pub type Verdict =
+  // The first thing that's wrong, and the timeline of the steps before that one.
+  | refused(Objection, Timeline)
+  | solved(Timeline, Tally)
+
+// Steps and actions count from 0. There's no action if it's the step's cue or time that's wrong.
+pub data Objection { step: Size, action: Size?, fault: Fault }
+
+pub type Fault =
+  | guess(Guess)
+  | mistake(Mistake)
+  // A time or an amount is too large to hold exactly, so the step couldn't be judged.
+  | overflow
+
+// What a letter used.
+pub data Tally {
+  // The time of its last step, or 0 if it has none.
+  time: Fraction = zero,
+  flips: Size = 0,
+  matches: Size = 0,
+  tap_water: Fraction = zero,
+}

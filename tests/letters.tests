@@ -1,0 +1,81 @@
+// The letters that several tests judge, and ways to read a verdict.
+
+import ./helpers { glass_of, jug_of, step, uneven_candle, when_out, whole }
+import /hourglass { judge, play }
+import /src/plan { Action, Step }
+import /src/props { Prop }
+import /src/puzzle { Letter, Puzzle }
+import /src/verdict { Fault, Tally }
+
+pub data Plan { props: List<Prop>, steps: List<Step> }
+
+pub fn nine_at_once() -> Plan {
+  Plan {
+    props: [glass_of(4), glass_of(7)],
+    steps: [
+      step(:now, [:flip(0), :flip(1)]),
+      when_out(0, [:flip(0)]),
+      when_out(1, [:flip(1)]),
+      when_out(0, [:flip(1)]),
+      when_out(1),
+    ],
+  }
+}
+
+pub fn two_fuses() -> Plan {
+  Plan {
+    props: [uneven_candle(60), uneven_candle(60)],
+    steps: [
+      step(:now, [:light(0, :top), :light(0, :bottom), :light(1, :top)]),
+      when_out(0, [:light(1, :bottom)]),
+      when_out(1),
+    ],
+  }
+}
+
+pub fn candle_relay() -> Plan {
+  Plan {
+    props: [uneven_candle(12), uneven_candle(12), glass_of(4)],
+    steps: [
+      step(:now, [:light(0, :top), :flip(2)]),
+      when_out(2, [:light(1, :top), :snuff(0, :top)]),
+      when_out(1, [:light(0, :top)]),
+    ],
+  }
+}
+
+pub fn four_pints() -> Plan {
+  pour = Action.pour(1, 0, :empty_or_full)
+  Plan {
+    props: [jug_of(3), jug_of(5)],
+    steps: [step(:now, [:fill(1), pour, :drain(0), pour, :fill(1), pour]), step(:now, [:drain(1)])],
+  }
+}
+
+pub fn topped_up() -> Plan {
+  Plan {
+    props: [jug_of(5, water: 5, leak: whole(1)), glass_of(2)],
+    steps: [step(:now, [:fill(0), :flip(1)]), when_out(1, [:fill(0)]), when_out(0, [:drain(0)])],
+  }
+}
+
+// What a verdict says, apart from its timeline.
+pub type Outcome = refused(Size, Size?, Fault) | solved(Tally)
+
+// Judges the plan, and checks that the timeline is the one that `play` gives.
+pub fn outcome(plan: Plan) -> Outcome {
+  match judge(Puzzle { props: plan.props }, Letter { steps: plan.steps }) {
+    :refused(objection, timeline) => {
+      expect timeline == play(plan.props, plan.steps[..objection.step])
+      :refused(objection.step, objection.action, objection.fault)
+    }
+    :solved(timeline, tally) => {
+      expect timeline == play(plan.props, plan.steps)
+      :solved(tally)
+    }
+  }
+}
+
+pub fn solved(time: Int, flips: Size, matches: Size, tap_water: Int) -> Outcome {
+  :solved(Tally { time: whole(time), flips, matches, tap_water: whole(tap_water) })
+}
