@@ -3,6 +3,7 @@
 part src/proofs/steps
 
 import ./src/fraction { Fraction, Overflow }
+import ./src/house_rules { HouseRules }
 import ./src/ledger { Ledger, deed_of }
 import ./src/plan { Action, Cue, Step }
 import ./src/props { Prop, hides_uneven_candles, reads_uneven_candle }
@@ -96,7 +97,7 @@ fn take_step(edit room: Room, step: Step) {
 export fn judge(puzzle: Puzzle, letter: Letter) -> Verdict {
   var room = Room(puzzle.props), ledger = Ledger(), step_times = List<Fraction>()
   for index, step in letter.steps {
-    judge_step(edit room, edit ledger, index, step) catch objection {
+    judge_step(edit room, edit ledger, puzzle.rules, index, step) catch objection {
       // The room has gone partway through this step, so the earlier ones are played again.
       timeline = play(puzzle.props, letter.steps[..index]) catch _ {
         panic("the earlier steps were sound")
@@ -111,29 +112,35 @@ export fn judge(puzzle: Puzzle, letter: Letter) -> Verdict {
   :solved(Timeline { entries: room.entries, step_times }, ledger.tally)
 }
 
-fn judge_step(edit room: Room, edit ledger: Ledger, index: Size, step: Step) fails Objection {
-  judge_cue(edit room, edit ledger, step.cue) catch fault {
+fn judge_step(edit room: Room, edit ledger: Ledger, rules: HouseRules, index: Size, step: Step)
+    fails Objection {
+  judge_cue(edit room, edit ledger, rules, step.cue) catch fault {
     fail Objection { step: index, action: none, fault }
   }
 
   for at, action in step.actions {
-    judge_action(edit room, edit ledger, action) catch fault {
+    judge_action(edit room, edit ledger, rules, action) catch fault {
       fail Objection { step: index, action: at, fault }
     }
   }
 }
 
-fn judge_cue(edit room: Room, edit ledger: Ledger, cue: Cue) fails Fault {
+fn judge_cue(edit room: Room, edit ledger: Ledger, rules: HouseRules, cue: Cue) fails Fault {
   as_fault(() => room.wait_for(cue))
   ledger.move_to(room.now(), room.props)
+  if rules.limit_passed_by(ledger.tally) is some(rule) { fail :house_rule(rule) }
 }
 
-fn judge_action(edit room: Room, edit ledger: Ledger, action: Action) fails Fault {
+fn judge_action(edit room: Room, edit ledger: Ledger, rules: HouseRules, action: Action)
+    fails Fault {
   deed = deed_of(action, room.props)
   as_fault(() => {
     room.act(action)
     ledger.charge(deed)
   })
+
+  broken = rules.ban_on(deed) else rules.limit_passed_by(ledger.tally)
+  if broken is some(rule) { fail :house_rule(rule) }
 }
 
 fn as_fault(work: fn() fails Guess | Mistake | Overflow) fails Fault {

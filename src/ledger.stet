@@ -10,8 +10,10 @@ pub type Deed =
   // It changes nothing, or it's always free.
   | free
   | flipping
+  | laying_down
   | lighting
   | snuffing
+  | draining
   // A jug goes from the first level to the second.
   | filling(Fraction, Fraction)
 
@@ -20,10 +22,13 @@ pub fn deed_of(action: Action, props: [PropState]) -> Deed {
   prop = props.get(action.prop()) else return :free
   match action {
     :flip(_) => :flipping
+    :lay_down(_) if prop is :glass(glass) and glass.is_upright => :laying_down
     :light(_, end) if prop is :candle(candle) and not candle.is_lit(end) => :lighting
     :snuff(_, end) if prop is :candle(candle) and candle.is_lit(end) => :snuffing
     :fill(_) if prop is :jug(jug) => :filling(jug.water, jug.capacity)
     :fill_to(_, level) if prop is :jug(jug) => :filling(jug.water, level)
+    :drain(_) if not prop.is_empty() => :draining
+    :drain_to(_, level) if prop is :jug(jug) and level.is_below(jug.water) => :draining
     else => :free
   }
 }
@@ -49,7 +54,7 @@ pub fn Ledger.move_to(edit self, time: Fraction, props: [PropState]) {
 
 pub fn Ledger.charge(edit self, deed: Deed) fails Overflow {
   match deed {
-    :free => {}
+    :free | :laying_down | :draining => {}
     :flipping => @tally.flips = one_more(@tally.flips)
     :lighting => {
       if @flames == 0 and not @is_match_struck {

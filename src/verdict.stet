@@ -17,6 +17,17 @@ pub type Fault =
   | mistake(Mistake)
   // A time or an amount is too large to hold exactly, so the step couldn't be judged.
   | overflow
+  | house_rule(HouseRule)
+
+// A house rule that was broken, with any limit that it sets.
+pub type HouseRule =
+  | no_draining
+  | no_laying_down
+  | no_snuffing
+  | deadline(Fraction)
+  | max_flips(Size)
+  | max_matches(Size)
+  | max_tap_water(Fraction)
 
 // What a letter used.
 pub data Tally {

@@ -2,6 +2,7 @@
 
 import ./helpers { glass_of, jug_of, step, uneven_candle, when_out, whole }
 import /hourglass { judge, play }
+import /src/house_rules { HouseRules }
 import /src/plan { Action, Step }
 import /src/props { Prop }
 import /src/puzzle { Letter, Puzzle }
@@ -63,8 +64,8 @@ pub fn topped_up() -> Plan {
 pub type Outcome = refused(Size, Size?, Fault) | solved(Tally)
 
 // Judges the plan, and checks that the timeline is the one that `play` gives.
-pub fn outcome(plan: Plan) -> Outcome {
-  match judge(Puzzle { props: plan.props }, Letter { steps: plan.steps }) {
+pub fn outcome(plan: Plan, rules: HouseRules = HouseRules {}) -> Outcome {
+  match judge(Puzzle { props: plan.props, rules }, Letter { steps: plan.steps }) {
     :refused(objection, timeline) => {
       expect timeline == play(plan.props, plan.steps[..objection.step])
       :refused(objection.step, objection.action, objection.fault)
