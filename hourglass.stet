@@ -3,6 +3,7 @@
 part src/proofs/steps
 
 import ./src/fraction { Fraction, Overflow }
+import ./src/goals { Readings }
 import ./src/house_rules { HouseRules }
 import ./src/ledger { Ledger, deed_of }
 import ./src/plan { Action, Cue, Step }
@@ -95,7 +96,7 @@ fn take_step(edit room: Room, step: Step) {
 
 // Plays a letter's steps as `play` does, and says whether they solve the puzzle.
 export fn judge(puzzle: Puzzle, letter: Letter) -> Verdict {
-  var room = Room(puzzle.props), ledger = Ledger(), step_times = List<Fraction>()
+  var room = Room(puzzle.props), ledger = Ledger(), readings = Readings(letter.answers)
   for index, step in letter.steps {
     judge_step(edit room, edit ledger, puzzle.rules, index, step) catch objection {
       // The room has gone partway through this step, so the earlier ones are played again.
@@ -106,10 +107,13 @@ export fn judge(puzzle: Puzzle, letter: Letter) -> Verdict {
       return :refused(objection, timeline)
     }
 
-    step_times.push(room.now())
+    readings.note(room.now(), room.props)
   }
 
-  :solved(Timeline { entries: room.entries, step_times }, ledger.tally)
+  misses = readings.misses(puzzle.goals, letter.answers)
+  timeline = Timeline { entries: room.entries, step_times: readings.step_times }
+  if misses.is_empty() { return :solved(timeline, ledger.tally) }
+  :missed(misses, timeline, ledger.tally)
 }
 
 fn judge_step(edit room: Room, edit ledger: Ledger, rules: HouseRules, index: Size, step: Step)

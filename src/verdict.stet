@@ -1,12 +1,15 @@
 // What the columnist is told about a letter.
 
 import ./fraction { Fraction, zero }
+import ./plan { PropId }
 import ./refusal { Guess, Mistake }
 import ./timeline { Timeline }
 
 pub type Verdict =
   // The first thing that's wrong, and the timeline of the steps before that one.
   | refused(Objection, Timeline)
+  // Every step stands, but these goals aren't met.
+  | missed(List<Miss>, Timeline, Tally)
   | solved(Timeline, Tally)
 
 // Steps and actions count from 0. There's no action if it's the step's cue or time that's wrong.
@@ -28,6 +31,22 @@ pub type HouseRule =
   | max_flips(Size)
   | max_matches(Size)
   | max_tap_water(Fraction)
+
+// A goal that isn't met, counting from 0.
+pub data Miss { goal: Size, measure: Measure, has_forbidden_preparation: Bool }
+
+// What an answer measured, or why it has no measure.
+pub type Measure =
+  | amount(Fraction)
+  | no_answer
+  // It gives water for a goal of time, or time for a goal of water.
+  | wrong_kind
+  | no_such_step(Size)
+  | no_such_jug(PropId)
+  // It names a later step before an earlier one.
+  | backward
+  // The time between its steps is too large to hold exactly.
+  | overflow
 
 // What a letter used.
 pub data Tally {

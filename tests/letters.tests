@@ -5,10 +5,15 @@ import /hourglass { judge, play }
 import /src/house_rules { HouseRules }
 import /src/plan { Action, Step }
 import /src/props { Prop }
-import /src/puzzle { Letter, Puzzle }
-import /src/verdict { Fault, Tally }
+import /src/puzzle { Answer, Goal, Letter, Puzzle }
+import /src/verdict { Fault, Miss, Tally, Verdict }
 
-pub data Plan { props: List<Prop>, steps: List<Step> }
+pub data Plan {
+  props: List<Prop>,
+  steps: List<Step>,
+  goals: List<Goal> = [],
+  answers: List<Answer> = [],
+}
 
 pub fn nine_at_once() -> Plan {
   Plan {
@@ -20,6 +25,8 @@ pub fn nine_at_once() -> Plan {
       when_out(0, [:flip(1)]),
       when_out(1),
     ],
+    goals: [:time(whole(9), :forbidden)],
+    answers: [:time(0, 4)],
   }
 }
 
@@ -31,6 +38,8 @@ pub fn two_fuses() -> Plan {
       when_out(0, [:light(1, :bottom)]),
       when_out(1),
     ],
+    goals: [:time(whole(45), :allowed), :time(whole(15), :allowed)],
+    answers: [:time(0, 2), :time(1, 2)],
   }
 }
 
@@ -50,6 +59,8 @@ pub fn four_pints() -> Plan {
   Plan {
     props: [jug_of(3), jug_of(5)],
     steps: [step(:now, [:fill(1), pour, :drain(0), pour, :fill(1), pour]), step(:now, [:drain(1)])],
+    goals: [:water(whole(4))],
+    answers: [:water(0, 1)],
   }
 }
 
@@ -57,18 +68,29 @@ pub fn topped_up() -> Plan {
   Plan {
     props: [jug_of(5, water: 5, leak: whole(1)), glass_of(2)],
     steps: [step(:now, [:fill(0), :flip(1)]), when_out(1, [:fill(0)]), when_out(0, [:drain(0)])],
+    goals: [:time(whole(7), :allowed)],
+    answers: [:time(0, 2)],
   }
 }
 
+pub fn verdict_on(plan: Plan, rules: HouseRules = HouseRules {}) -> Verdict {
+  Plan { props, steps, goals, answers } = plan
+  judge(Puzzle { props, goals, rules }, Letter { steps, answers })
+}
+
 // What a verdict says, apart from its timeline.
-pub type Outcome = refused(Size, Size?, Fault) | solved(Tally)
+pub type Outcome = refused(Size, Size?, Fault) | missed(List<Miss>, Tally) | solved(Tally)
 
 // Judges the plan, and checks that the timeline is the one that `play` gives.
 pub fn outcome(plan: Plan, rules: HouseRules = HouseRules {}) -> Outcome {
-  match judge(Puzzle { props: plan.props, rules }, Letter { steps: plan.steps }) {
+  match verdict_on(plan, rules) {
     :refused(objection, timeline) => {
       expect timeline == play(plan.props, plan.steps[..objection.step])
       :refused(objection.step, objection.action, objection.fault)
+    }
+    :missed(misses, timeline, tally) => {
+      expect timeline == play(plan.props, plan.steps)
+      :missed(misses, tally)
     }
     :solved(timeline, tally) => {
       expect timeline == play(plan.props, plan.steps)

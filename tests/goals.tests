@@ -1,0 +1,119 @@
+import ./helpers { even_candle, glass_of, jug_of, step, uneven_candle, when_out, whole }
+import ./letters { Plan, four_pints, nine_at_once, outcome, solved, two_fuses }
+import /hourglass { play }
+import /src/fraction { Fraction, zero }
+import /src/glass { Glass }
+import /src/puzzle { Answer }
+import /src/verdict { Measure, Miss, Tally }
+
+fn misses_of(plan: Plan) -> List<Miss> {
+  :missed(misses, _) = outcome(plan) else panic("it wasn't missed")
+  misses
+}
+
+fn miss(goal: Size, measure: Measure, is_prepared: Bool = false) -> Miss {
+  Miss { goal, measure, has_forbidden_preparation: is_prepared }
+}
+
+test "twelve minutes aren't nine, but still have a tally" {
+  var plan = nine_at_once()
+  plan.steps[3].actions = [:flip(0)]
+  plan.steps[4] = when_out(0)
+  expect outcome(plan)
+    == :missed([miss(0, :amount(whole(12)))], Tally { time: whole(12), flips: 5 })
+}
+
+fn nine_after_seven() -> Plan {
+  again = when_out(0, [:flip(0)])
+  Plan {
+    props: [glass_of(4), glass_of(7)],
+    steps: [step(:now, [:flip(0), :flip(1)]), again, when_out(1), again, again, when_out(0)],
+    goals: [:time(whole(9), :allowed)],
+    answers: [:time(2, 5)],
+  }
+}
+
+test "a time may begin late, unless preparation is forbidden" {
+  expect outcome(nine_after_seven()) == solved(16, 5, 0, 0)
+  plan = Plan { ..nine_after_seven(), goals: [:time(whole(9), :forbidden)] }
+  expect misses_of(plan) == [miss(0, :amount(whole(9)), is_prepared: true)]
+  expect misses_of(Plan { ..plan, answers: [:time(1, 5)] })
+    == [miss(0, :amount(whole(12)), is_prepared: true)]
+  expect misses_of(Plan { ..plan, answers: [:time(5, 2)] }) == [miss(0, :backward)]
+}
+
+test "a later step at time 0 isn't preparation" {
+  plan = nine_at_once()
+  expect outcome(Plan { ..plan, steps: [step(:now)] + plan.steps, answers: [:time(1, 5)] })
+    == solved(9, 5, 0, 0)
+}
+
+fn measure_of(plan: Plan, answers: [Answer]) -> Measure {
+  [only] = misses_of(Plan { ..plan, answers }) else panic("it has one goal")
+  only.measure
+}
+
+test "an answer for a time may have no measure" {
+  plan = nine_after_seven()
+  expect measure_of(plan, [:time(5, 2)]) == :backward
+  expect measure_of(plan, [:time(2, 6)]) == :no_such_step(6)
+  expect measure_of(plan, [:time(7, 2)]) == :no_such_step(7)
+  expect measure_of(plan, [:water(2, 0)]) == :wrong_kind
+  expect measure_of(plan, []) == :no_answer
+}
+
+test "steps at the same time are in order by their numbers" {
+  plan = Plan { ..four_pints(), goals: [:time(whole(1), :forbidden)] }
+  expect measure_of(plan, [:time(1, 0)]) == :backward
+  expect measure_of(plan, [:time(0, 1)]) == :amount(zero)
+  expect measure_of(plan, [:time(1, 1)]) == :amount(zero)
+}
+
+test "a time that's too large to hold has no measure, though both its ends fit" {
+  (early, late) = (Fraction(1, 4_000_000_003), Fraction(1, 4_000_000_001))
+
+  // The second glass brings the time to 1, so that no wait has both denominators.
+  rest = Fraction(4_000_000_002, 4_000_000_003)
+  plan = Plan {
+    props: [early, rest, late].map(duration => :glass(Glass { duration })),
+    steps: [step(:now, [:flip(0)]), when_out(0, [:flip(1)]), when_out(1, [:flip(2)]), when_out(2)],
+    goals: [:time(whole(1), :allowed), :time(whole(1), :forbidden)],
+    answers: [:time(1, 3), :time(1, 3)],
+  }
+
+  expect misses_of(plan) == [miss(0, :overflow), miss(1, :overflow, is_prepared: true)]
+}
+
+test "each goal has its own answer, and spare ones are ignored" {
+  plan = two_fuses()
+  expect misses_of(Plan { ..plan, answers: plan.answers.reversed() })
+    == [miss(0, :amount(whole(15))), miss(1, :amount(whole(45)))]
+  expect misses_of(Plan { ..plan, answers: [:time(0, 2)] }) == [miss(1, :no_answer)]
+  expect outcome(Plan { ..plan, answers: plan.answers + [:water(9, 9)] }) == solved(45, 0, 1, 0)
+}
+
+test "water is measured just after its step, whatever later steps do" {
+  plan = four_pints()
+  expect outcome(plan) == solved(0, 0, 0, 10)
+  expect play(plan.props, plan.steps).entries.map(entry => entry.left[1]) == [some(zero)]
+  expect measure_of(plan, [:water(1, 1)]) == :amount(zero)
+}
+
+test "only a jug has water to measure" {
+  plan = Plan {
+    props: [glass_of(1), uneven_candle(1), even_candle(1), jug_of(1)],
+    steps: [step(:now, [:flip(0)])],
+    goals: [:water(whole(1))],
+  }
+
+  id = each(0, 1, 2, 4)
+  expect measure_of(plan, [:water(0, id)]) == :no_such_jug(id)
+  expect measure_of(plan, [:water(1, id)]) == :no_such_step(1)
+  expect measure_of(plan, [:time(0, 0)]) == :wrong_kind
+}
+
+test "steps after the last answer are judged too" {
+  plan = nine_at_once()
+  expect outcome(Plan { ..plan, steps: plan.steps + [when_out(1)] })
+    == :refused(5, none, :mistake(:never_comes))
+}
