@@ -56,3 +56,68 @@ pub data Tally {
   matches: Size = 0,
   tap_water: Fraction = zero,
 }
+
+pub Verdict is Shown {
+  fn text(self) -> Text {
+    match self {
+      :refused(objection, _) => "refused: {objection}"
+      :missed(misses, _, tally) => "missed ({tally}): {misses.map(miss => miss.text()).join("; ")}"
+      :solved(_, tally) => "solved ({tally})"
+    }
+  }
+}
+
+pub Objection is Shown {
+  fn text(self) -> Text {
+    place = if @action is some(at) { "action {at} of step {@step}" } else { "step {@step}" }
+    match @fault {
+      :guess(guess) => "{place} relies on guessing: {guess}"
+      :mistake(mistake) => "{place} can't be done: {mistake}"
+      :overflow => "{place} needs a fraction that's too large to hold exactly"
+      :house_rule(rule) => "{place} breaks a house rule: {rule}"
+    }
+  }
+}
+
+pub HouseRule is Shown {
+  fn text(self) -> Text {
+    match self {
+      :no_draining => "no draining"
+      :no_laying_down => "no laying a glass down"
+      :no_snuffing => "no snuffing"
+      :deadline(time) => "no step after time {time}"
+      :max_flips(limit) => "at most {limit.with_noun("flip", "flips")}"
+      :max_matches(limit) => "at most {limit.with_noun("match", "matches")}"
+      :max_tap_water(limit) => "at most {limit} from the tap"
+    }
+  }
+}
+
+pub Miss is Shown {
+  fn text(self) -> Text {
+    preparation = if @has_forbidden_preparation { ", after forbidden preparation" } else { "" }
+    "goal {@goal} {@measure}{preparation}"
+  }
+}
+
+pub Measure is Shown {
+  fn text(self) -> Text {
+    match self {
+      :amount(amount) => "measured {amount}"
+      :no_answer => "has no answer"
+      :wrong_kind => "has the wrong kind of answer"
+      :no_such_step(step) => "names step {step}, which the letter doesn't have"
+      :no_such_jug(prop) => "names prop {prop}, but there's no such jug"
+      :backward => "names a later step before an earlier one"
+      :overflow => "measured a time that's too large to hold exactly"
+    }
+  }
+}
+
+pub Tally is Shown {
+  fn text(self) -> Text {
+    flips = @flips.with_noun("flip", "flips")
+    matches = @matches.with_noun("match", "matches")
+    "time {@time}, {flips}, {matches}, {@tap_water} from the tap"
+  }
+}
