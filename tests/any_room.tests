@@ -14,19 +14,19 @@ import /src/props { Prop }
 import /src/refusal { Reason }
 
 // A room takes all its sizes from a short list, so that events often tie.
-type Dealer { rng: Rng, sizes: List<Positive>, props: List<Prop> = [] }
+pub data Dealer { rng: Rng, sizes: List<Positive>, props: List<Prop> = [] }
 
-fn Dealer.pick<T: Copy>(edit self, items: [T]) -> T { items[@rng.below(items.size)] }
+pub fn Dealer.pick<T: Copy>(edit self, items: [T]) -> T { items[@rng.below(items.size)] }
 
 fn Dealer.some_of<T: Copy>(edit self, items: [T]) -> List<T> {
   if items.is_empty() { [] } else { List.filled_by(@rng.below(4), _ => @pick(items)) }
 }
 
-fn Dealer.size(edit self) -> Positive { @sizes[@rng.below(@sizes.size)] }
+pub fn Dealer.size(edit self) -> Positive { @sizes[@rng.below(@sizes.size)] }
 
-fn Dealer.amounts(self) -> List<Fraction> { [zero] + @sizes.map(size => size) }
+pub fn Dealer.amounts(self) -> List<Fraction> { [zero] + @sizes.map(size => size) }
 
-fn Dealer.prop(edit self) -> Prop {
+pub fn Dealer.prop(edit self) -> Prop {
   size = @size()
   match @rng.below(7) {
     0 | 1 => :glass(Glass { duration: size })
@@ -44,7 +44,7 @@ fn Dealer.prop(edit self) -> Prop {
 }
 
 // Returns any prop, or one that's missing.
-fn Dealer.any_id(edit self) -> PropId { @rng.below(@props.size + 2) }
+pub fn Dealer.any_id(edit self) -> PropId { @rng.below(@props.size + 2) }
 
 // Nearly always returns a prop that suits, if there is one.
 fn Dealer.id_where(edit self, suits: fn(Prop) -> Bool) -> PropId {
@@ -106,7 +106,7 @@ fn Dealer.informed_cue(edit self, model: ExactModel) -> Cue? {
   }
 }
 
-fn Dealer.step(edit self, model: ExactModel) -> Step {
+pub fn Dealer.step(edit self, model: ExactModel) -> Step {
   informed = if @rng.below(3) > 0 { @informed_cue(model) } else { none }
   step(informed else @blind_cue(), List.filled_by(@rng.below(4), _ => @action()))
 }
@@ -148,14 +148,17 @@ fn compare_with_model(take dealer: Dealer) {
   }
 }
 
-test "any room of small fractions agrees with the exact model" (seed: u64) {
-  var rng = random.new(seed)
+pub fn small_room(take rng: Rng) -> Dealer {
   sizes: List<Positive> = List.filled_by(5, _ => Fraction(1 + rng.below(6), 1 + rng.below(4)))
-  compare_with_model(Dealer { rng, sizes })
+  Dealer { rng, sizes }
+}
+
+test "any room of small fractions agrees with the exact model" (seed: u64) {
+  compare_with_model(small_room(random.new(seed)))
 }
 
 // The sizes are made of only a few numbers, so that huge ones often cancel and the answer fits.
-fn awkward_room(numbers: [Denominator], take rng: Rng) -> Dealer {
+pub fn awkward_room(numbers: [Denominator], take rng: Rng) -> Dealer {
   var dealer = Dealer { rng, sizes: [] }
   for _ in 0..5 {
     dealer.sizes.push(Fraction(dealer.pick(numbers), dealer.pick(numbers)))

@@ -163,6 +163,18 @@ pub fn ExactModel.new(props: [Prop]) -> ExactModel {
 
 pub fn ExactModel.present(self) -> read Entry { @entries[@entries.size - 1] }
 
+// All that an action can change about a prop. Only a jug has water.
+pub data Look { water: Ratio?, amount: Ratio, is_lying: Bool, flames: [Bool; 2] }
+
+pub fn ExactModel.looks(self) -> List<Look> {
+  @columns.map(column => Look {
+    water: if column.prop is :jug(_) { column.amount() } else { none },
+    amount: column.amount(),
+    is_lying: column.is_lying,
+    flames: if column.is_empty() { [false, false] } else { column.is_lit },
+  })
+}
+
 pub fn ExactModel.take_step(edit self, step: Step) fails Reason {
   @may_overflow = false
   due = @time_of(step.cue) else fail :mistake(:never_comes)
