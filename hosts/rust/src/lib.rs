@@ -1,24 +1,27 @@
 //! The columnist's side: names the props, and typesets the library's verdict.
 
-use stet_hourglass::stet::{CallError, Error};
-use stet_hourglass::{play, Action, End, Entry, Event, Prop, Step, Until};
+use stet_hourglass::stet::CallError;
+use stet_hourglass::{judge, Action, End, Entry, Event, Letter, Puzzle, Until, Verdict};
 
-/// A reader's solution.
-pub struct Letter {
+/// A puzzle, and a reader's letter about it.
+pub struct Item {
     pub title: &'static str,
-    pub props: Vec<(&'static str, Prop)>,
-    pub steps: Vec<Step>,
+    /// What the column calls each of the puzzle's props.
+    pub names: Vec<&'static str>,
+    pub puzzle: Puzzle,
+    pub letter: Letter,
 }
 
-impl Letter {
-    /// Returns a line for each time in the timeline, or one that says why there's no timeline.
-    pub fn verdict(&self) -> Result<Vec<String>, CallError> {
-        let props: Vec<Prop> = self.props.iter().map(|(_, prop)| prop.clone()).collect();
-        match play(&props, &self.steps) {
-            Ok(timeline) => Ok(timeline.entries.iter().map(|entry| self.line(entry)).collect()),
-            Err(Error::Failed(refusal)) => Ok(vec![format!("Sorry, {refusal}.")]),
-            Err(Error::Call(error)) => Err(error),
-        }
+impl Item {
+    /// Returns a line for each time in the timeline, and then one for the verdict.
+    pub fn lines(&self) -> Result<Vec<String>, CallError> {
+        let verdict = judge(&self.puzzle, &self.letter)?;
+        let (Verdict::Refused(_, timeline)
+        | Verdict::Missed(_, timeline, _)
+        | Verdict::Solved(timeline, _)) = &verdict;
+        let mut lines: Vec<_> = timeline.entries.iter().map(|entry| self.line(entry)).collect();
+        lines.push(format!("Verdict: {verdict}."));
+        Ok(lines)
     }
 
     fn line(&self, entry: &Entry) -> String {
@@ -57,7 +60,7 @@ impl Letter {
     }
 
     fn name(&self, prop: usize) -> &str {
-        self.props[prop].0
+        self.names[prop]
     }
 }
 

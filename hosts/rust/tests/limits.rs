@@ -87,3 +87,49 @@ fn a_crowded_room_reports_each_tie_together() {
     assert_eq!(entries.len(), 101);
     assert!(entries[1..].iter().all(|entry| entry.events.len() == 1000));
 }
+
+#[test]
+fn a_puzzle_that_makes_no_sense_is_rejected() {
+    let empty = Puzzle::with_defaults(vec![]);
+    let with_goal = |goal| Puzzle { goals: vec![goal], ..empty.clone() };
+    let rules = HouseRules { deadline: Some(forged(2, 4)), ..HouseRules::default() };
+    for (puzzle, complaint) in [
+        (with_goal(Goal::Time(whole(0), Preparation::Allowed)), "more than zero"),
+        (with_goal(Goal::Water(whole(0))), "more than zero"),
+        (Puzzle::with_defaults(vec![glass(whole(0))]), "more than zero"),
+        (Puzzle { rules, ..empty.clone() }, "lowest terms"),
+    ] {
+        let error = judge(&puzzle, &Letter::with_defaults(vec![])).unwrap_err();
+        assert!(error.to_string().contains(complaint), "{error}");
+    }
+}
+
+#[test]
+fn a_long_letter_may_answer_a_goal_at_every_step() {
+    let jug = Prop::Jug(Jug { water: whole(3), ..Jug::with_defaults(whole(3)) });
+    let goals = [Goal::Time(fraction(1, 10), Preparation::Allowed), Goal::Water(whole(3))];
+    let puzzle = Puzzle {
+        goals: (0..100_000).flat_map(|_| goals.clone()).collect(),
+        ..Puzzle::with_defaults(vec![glass(fraction(1, 10)), jug])
+    };
+    let answers = (0..100_000).flat_map(|at| [Answer::Time(at, at + 1), Answer::Water(at, 1)]);
+    let letter = Letter { steps: flips(100_000), answers: answers.collect() };
+    let Verdict::Solved(_, tally) = judge(&puzzle, &letter).unwrap() else { panic!("unsolved") };
+    assert_eq!(tally, Tally { time: whole(10_000), flips: 100_001, ..Tally::default() });
+}
+
+#[test]
+fn a_crowded_room_may_take_many_lights_from_its_last_candle() {
+    let candle = Prop::Candle(Candle { duration: whole(2), burn: Burn::Uneven });
+    let mut props = vec![glass(whole(1))];
+    props.extend(vec![candle; 100_000]);
+    let start = vec![Action::Flip(0), Action::Light(100_000, End::Top)];
+    let lights =
+        (1..100_000).flat_map(|id| [Action::Light(id, End::Top), Action::Snuff(id, End::Top)]);
+    let steps = vec![
+        Step { cue: Cue::Now, actions: start },
+        Step { cue: Cue::On(Event::RunsOut(0)), actions: lights.collect() },
+    ];
+    let verdict = judge(&Puzzle::with_defaults(props), &Letter::with_defaults(steps)).unwrap();
+    assert!(matches!(verdict, Verdict::Solved(_, Tally { matches: 1, .. })));
+}

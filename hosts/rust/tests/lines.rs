@@ -1,16 +1,20 @@
 //! How the caller words a timeline.
 
-use column::Letter;
+use column::Item;
 use stet_hourglass::*;
 
 fn whole(numerator: i64) -> Fraction {
     Fraction::new(numerator, 1).unwrap()
 }
 
-/// Words a plan for a jug that starts full, and leaks dry in nine minutes.
+/// Words the timeline of a plan for a jug that starts full, and leaks dry in nine minutes.
 fn lines(steps: Vec<Step>) -> Vec<String> {
     let jug = Jug { capacity: whole(9), water: whole(9), leak: whole(1), marks: vec![] };
-    Letter { title: "", props: vec![("the jug", Prop::Jug(jug))], steps }.verdict().unwrap()
+    let puzzle = Puzzle::with_defaults(vec![Prop::Jug(jug)]);
+    let letter = Letter::with_defaults(steps);
+    let mut lines = Item { title: "", names: vec!["the jug"], puzzle, letter }.lines().unwrap();
+    assert!(lines.pop().unwrap().starts_with("Verdict: solved"));
+    lines
 }
 
 #[test]
