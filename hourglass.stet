@@ -10,6 +10,9 @@ import ./src/plan { Action, Cue, Step }
 import ./src/props { Prop, hides_uneven_candles, reads_uneven_candle }
 import ./src/puzzle { Letter, Puzzle }
 import ./src/refusal { Guess, Mistake, Reason, Refusal }
+import ./src/replay {
+  fails_with_its_actions, fails_with_its_steps, replay, replay_actions, replay_step,
+}
 import ./src/room { Room, goes_by_pour, uses_up }
 import ./src/scenes { Scene, all_find_their_cues, is_true_account }
 import ./src/timeline {
@@ -63,12 +66,23 @@ export fn play(props: [Prop], steps: [Step]) -> Timeline fails Refusal {
     every entry in result.entries { hides_uneven_candles(entry.left, props) }
   }
 
+  // `judge` claims the same, so the two can't disagree.
+  claim succeeds == (replay(props, steps) is not none)
+  claim if succeeds {
+    replay(props, steps) is some(run) and run.has_timeline(result)
+  }
+
   var room = Room(props), step_times = List<Fraction>()
   for index, step in steps {
     invariant is_played(steps[..index], step_times, room)
+    invariant replay(props, steps[..index]) is some(run)
+      and identical(run.room, room)
+      and step_times == run.stops.map(stop => stop.time)
 
     spec before = room
+    prove steps[..index + 1][..index] == steps[..index]
     take_step(edit room, step) catch failure {
+      proof fails_with_its_steps(props, steps, index + 1)
       reason: Reason = match failure {
         Guess(guess) => :guess(guess)
         Mistake(mistake) => :mistake(mistake)
@@ -87,10 +101,22 @@ export fn play(props: [Prop], steps: [Step]) -> Timeline fails Refusal {
 
 fn take_step(edit room: Room, step: Step) {
   claim if succeeds and (old room).is_true() { is_taken(step, old room, room) }
+  claim succeeds == (replay_step(old room, step) is not none)
+  claim if succeeds {
+    replay_step(old room, step) is some(turn) and identical(turn.room, room)
+  }
 
   room.wait_for(step.cue)
   spec arrived = room
-  for action in step.actions { room.act(action) }
+  for at, action in step.actions {
+    invariant replay_actions(arrived, step.actions[..at]) is some(turn)
+      and identical(turn.room, room)
+
+    prove step.actions[..at + 1][..at] == step.actions[..at]
+    proof fails_with_its_actions(arrived, step.actions, at + 1)
+    room.act(action)
+  }
+
   proof takes_step(step, old room, arrived, room)
 }
 
