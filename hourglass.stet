@@ -2,23 +2,25 @@
 
 part src/proofs/steps
 
+import ./src/fair_play { counts, earlier_steps_stand, stands }
 import ./src/fraction { Fraction, Overflow }
 import ./src/goals { Readings }
-import ./src/house_rules { HouseRules }
-import ./src/ledger { Ledger, deed_of }
-import ./src/plan { Action, Cue, Step }
+import ./src/ledger { Ledger }
+import ./src/plan { Step }
 import ./src/props { Prop, hides_uneven_candles, reads_uneven_candle }
 import ./src/puzzle { Letter, Puzzle }
+import ./src/referee { judge_step }
 import ./src/refusal { Guess, Mistake, Reason, Refusal }
 import ./src/replay {
-  fails_with_its_actions, fails_with_its_steps, replay, replay_actions, replay_step,
+  begins_with_its_actions, begins_with_its_steps, one_more_action, one_more_turn, replay,
+  replay_actions, replay_step,
 }
 import ./src/room { Room, goes_by_pour, uses_up }
 import ./src/scenes { Scene, all_find_their_cues, is_true_account }
 import ./src/timeline {
   Timeline, all_fall_on_cue, has_their_actions, is_orderly, share_no_event, time_before,
 }
-import ./src/verdict { Fault, Objection, Verdict }
+import ./src/verdict { Verdict }
 
 // Plays the steps in order, and returns all that happens up to the last one. Fails at the first
 // step that relies on guessing, can't be done, or overflows.
@@ -80,9 +82,9 @@ export fn play(props: [Prop], steps: [Step]) -> Timeline fails Refusal {
       and step_times == run.stops.map(stop => stop.time)
 
     spec before = room
-    prove steps[..index + 1][..index] == steps[..index]
+    proof one_more_turn(props, steps, index)
     take_step(edit room, step) catch failure {
-      proof fails_with_its_steps(props, steps, index + 1)
+      proof begins_with_its_steps(props, steps, index + 1)
       reason: Reason = match failure {
         Guess(guess) => :guess(guess)
         Mistake(mistake) => :mistake(mistake)
@@ -112,8 +114,8 @@ fn take_step(edit room: Room, step: Step) {
     invariant replay_actions(arrived, step.actions[..at]) is some(turn)
       and identical(turn.room, room)
 
-    prove step.actions[..at + 1][..at] == step.actions[..at]
-    proof fails_with_its_actions(arrived, step.actions, at + 1)
+    proof one_more_action(arrived, step.actions, at)
+    proof begins_with_its_actions(arrived, step.actions, at + 1)
     room.act(action)
   }
 
@@ -122,9 +124,52 @@ fn take_step(edit room: Room, step: Step) {
 
 // Plays a letter's steps as `play` does, and says whether they solve the puzzle.
 export fn judge(puzzle: Puzzle, letter: Letter) -> Verdict {
+  spec props = puzzle.props
+  spec steps = letter.steps
+
+  claim never panics
+  claim terminates
+
+  // It's refused just if a step is unsound, breaks a house rule or overflows, and at the first one.
+  claim (result is :refused(_, _)) == not stands(props, puzzle.rules, steps)
+  claim if result is :refused(objection, _) {
+    objection.step < steps.size
+      and stands(props, puzzle.rules, steps[..objection.step])
+      and not stands(props, puzzle.rules, steps[..objection.step + 1])
+  }
+
+  // A puzzle never makes an unsound step acceptable, or changes a timeline.
+  claim if play(props, steps) fails _ { result is :refused(_, _) }
+  claim if result is :missed(_, timeline, _) | :solved(timeline, _) {
+    if play(props, steps) returns played { timeline == played }
+  }
+
+  claim if result is :refused(objection, timeline) {
+    timeline == play(props, steps[..objection.step])
+  }
+
+  // The tally is exactly what the letter used.
+  claim if result is :missed(_, timeline, tally) | :solved(timeline, tally) {
+    tally.time.grains() == time_before(timeline.step_times, steps.size)
+      and replay(props, steps) is some(run)
+      and counts(tally, run.moves)
+  }
+
   var room = Room(puzzle.props), ledger = Ledger(), readings = Readings(letter.answers)
   for index, step in letter.steps {
+    invariant stands(props, puzzle.rules, steps[..index]) and ledger.is_at(room.now(), room.props)
+    invariant readings.step_times.size == index
+    invariant room.now().grains() == time_before(readings.step_times, index)
+    invariant replay(props, steps[..index]) is some(run)
+      and identical(run.room, room)
+      and ledger.moves == run.moves
+      and readings.step_times == run.stops.map(stop => stop.time)
+
+    proof one_more_turn(props, steps, index)
     judge_step(edit room, edit ledger, puzzle.rules, index, step) catch objection {
+      prove not stands(props, puzzle.rules, steps[..index + 1])
+      proof earlier_steps_stand(props, puzzle.rules, steps, index + 1)
+
       // The room has gone partway through this step, so the earlier ones are played again.
       timeline = play(puzzle.props, letter.steps[..index]) catch _ {
         panic("the earlier steps were sound")
@@ -136,49 +181,9 @@ export fn judge(puzzle: Puzzle, letter: Letter) -> Verdict {
     readings.note(room.now(), room.props)
   }
 
+  prove steps[..steps.size] == steps
   misses = readings.misses(puzzle.goals, letter.answers)
   timeline = Timeline { entries: room.entries, step_times: readings.step_times }
   if misses.is_empty() { return :solved(timeline, ledger.tally) }
   :missed(misses, timeline, ledger.tally)
-}
-
-fn judge_step(edit room: Room, edit ledger: Ledger, rules: HouseRules, index: Size, step: Step)
-    fails Objection {
-  judge_cue(edit room, edit ledger, rules, step.cue) catch fault {
-    fail Objection { step: index, action: none, fault }
-  }
-
-  for at, action in step.actions {
-    judge_action(edit room, edit ledger, rules, action) catch fault {
-      fail Objection { step: index, action: at, fault }
-    }
-  }
-}
-
-fn judge_cue(edit room: Room, edit ledger: Ledger, rules: HouseRules, cue: Cue) fails Fault {
-  as_fault(() => room.wait_for(cue))
-  ledger.move_to(room.now(), room.props)
-  if rules.limit_passed_by(ledger.tally) is some(rule) { fail :house_rule(rule) }
-}
-
-fn judge_action(edit room: Room, edit ledger: Ledger, rules: HouseRules, action: Action)
-    fails Fault {
-  deed = deed_of(action, room.props)
-  as_fault(() => {
-    room.act(action)
-    ledger.charge(deed)
-  })
-
-  broken = rules.ban_on(deed) else rules.limit_passed_by(ledger.tally)
-  if broken is some(rule) { fail :house_rule(rule) }
-}
-
-fn as_fault(work: fn() fails Guess | Mistake | Overflow) fails Fault {
-  work() catch failure {
-    match failure {
-      Guess(guess) => fail :guess(guess)
-      Mistake(mistake) => fail :mistake(mistake)
-      Overflow(_) => fail :overflow
-    }
-  }
 }

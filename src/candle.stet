@@ -147,7 +147,7 @@ fn CandleState.time_to_burn(self, wax: Fraction) -> Fraction {
   wax.over(Fraction(@flames(), 1)).times(@duration)
 }
 
-pub fn CandleState.flames(self) -> Int { End.all.count(end => @state_of(end).is_lit) }
+fn CandleState.flames(self) -> Int { End.all.count(end => @state_of(end).is_lit) }
 
 fn CandleState.state_of(self, end: End) -> edit EndState {
   match end {

@@ -202,6 +202,11 @@ spec fn is_too_large(numerator: Int, denominator: Int) -> Bool {
   every value: Fraction { not value.equals_ratio(numerator, denominator) }
 }
 
+// Some Fraction has this many grains.
+pub spec fn fits(grains: Int) -> Bool {
+  any value: Fraction { value.grains() == grains }
+}
+
 pub spec fn Fraction.is_sum(self, a: Fraction, b: Fraction) -> Bool {
   @equals_ratio(
     a.numerator * b.denominator + b.numerator * a.denominator,

@@ -4,6 +4,7 @@ import ./fraction { Fraction }
 import ./plan { PropId }
 import ./props { PropState }
 import ./puzzle { Answer, Goal }
+import ./timeline { time_before }
 import ./verdict { Measure, Miss }
 
 // What the answers are measured by. A timeline won't do, since steps at one time share an entry.
@@ -14,8 +15,13 @@ pub type Readings {
   // The water just after a step, in a jug.
   water: Map<(Size, PropId), Fraction> = Map(),
 }
+  claim every j in 0..@step_times.size {
+    every i in 0..j { @step_times[i].grains() <= @step_times[j].grains() }
+  }
 
 pub fn Readings.new(answers: [Answer]) -> Readings {
+  claim result.step_times.size == 0
+
   var asked = Map<Size, List<PropId>>()
   for answer in answers {
     if answer is :water(step, jug) { asked.get_or_insert(step, []).push(jug) }
@@ -26,6 +32,9 @@ pub fn Readings.new(answers: [Answer]) -> Readings {
 
 // Notes the time of the next step, and the props as it leaves them.
 pub fn Readings.note(edit self, time: Fraction, props: [PropState]) {
+  proved require time_before(@step_times, @step_times.size) <= time.grains()
+  claim @step_times == old @step_times + [time]
+
   step = @step_times.size
   @step_times.push(time)
   for id in @asked.get(step) else return {

@@ -21,7 +21,7 @@ pub fn HouseRules.ban_on(self, deed: Deed) -> HouseRule? {
   match deed {
     :draining if @forbids_draining => HouseRule.no_draining
     :laying_down if @forbids_laying_down => HouseRule.no_laying_down
-    :snuffing if @forbids_snuffing => HouseRule.no_snuffing
+    :snuffing(_) if @forbids_snuffing => HouseRule.no_snuffing
     else => none
   }
 }

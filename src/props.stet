@@ -7,7 +7,7 @@ import ./fraction { Fraction, zero }
 import ./glass { Glass, GlassState }
 import ./jug { Jug }
 import ./physics { amount_in, foretells, is_moving, lasts_for, loses, runs_for }
-import ./plan { Action, Cue, PropId }
+import ./plan { Action, Cue, End, PropId }
 import ./pouring { drain_to, fill_to, pour }
 import ./refusal { Guess, Mistake }
 import ./scenes { starts_as }
@@ -29,9 +29,7 @@ pub fn PropState.new(prop: Prop) -> PropState {
 
 pub fn PropState.is_uneven_candle(self) -> Bool { self is :candle(candle) and candle.is_uneven() }
 
-pub fn PropState.flames(self) -> Int {
-  if self is :candle(candle) { candle.flames() } else { 0 }
-}
+pub fn PropState.is_lit(self, end: End) -> Bool { self is :candle(candle) and candle.is_lit(end) }
 
 pub fn PropState.has_mark(self, mark: Fraction) -> Bool {
   match self {

@@ -25,6 +25,8 @@ pub spec data Turn { room: Room, moves: List<Move> }
 
 // Returns none if a step is unsound, or overflows.
 pub spec fn replay(props: [Prop], steps: [Step]) -> Run? {
+  opaque
+
   last = steps.last() else return Run { room: try new_room(props), stops: [], moves: [] }
   run = try replay(props, steps[..steps.size - 1])
   Turn { room, moves } = try replay_step(run.room, last)
@@ -37,11 +39,18 @@ pub spec fn replay_step(room: Room, step: Step) -> Turn? {
 }
 
 pub spec fn replay_actions(start: Room, actions: [Action]) -> Turn? {
+  opaque
+
+  claim if result is some(turn) { turn.room.now() == start.now() }
+
   action = actions.last() else return Turn { room: start, moves: [] }
   turn = try replay_actions(start, actions[..actions.size - 1])
   room = try after_action(turn.room, action)
-  move = Move { time: room.now(), action, before: turn.room.props, after: room.props }
-  Turn { room, moves: turn.moves + [move] }
+  Turn { room, moves: turn.moves + [move_of(action, turn.room, room)] }
+}
+
+pub spec fn move_of(action: Action, before: Room, after: Room) -> Move {
+  Move { time: after.now(), action, before: before.props, after: after.props }
 }
 
 pub spec fn Run.has_timeline(self, timeline: Timeline) -> Bool {
@@ -58,31 +67,68 @@ pub fn after_cue(room: Room, cue: Cue) -> Room? {
 }
 
 pub fn after_action(room: Room, action: Action) -> Room? {
+  claim if result is some(after) { after.now() == room.now() }
+
   var next = copy room
   next.act(action) catch _ { return none }
   next
 }
 
-pub proof fn fails_with_its_steps(props: [Prop], steps: [Step], count: Int) {
+pub proof fn one_more_turn(props: [Prop], steps: [Step], index: Int) {
+  require 0 <= index < steps.size
+  claim if replay(props, steps[..index]) is some(run) {
+    if replay_step(run.room, steps[index]) is some(turn) {
+      replay(props, steps[..index + 1]) is some(next)
+        and identical(next.room, turn.room)
+        and next.moves == run.moves + turn.moves
+        and next.stops == run.stops + [Stop { time: turn.room.now(), props: turn.room.props }]
+    } else {
+      replay(props, steps[..index + 1]) is none
+    }
+  }
+
+  prove steps[..index + 1][..index] == steps[..index]
+}
+
+pub proof fn one_more_action(start: Room, actions: [Action], at: Int) {
+  require 0 <= at < actions.size
+  claim if replay_actions(start, actions[..at]) is some(turn) {
+    if after_action(turn.room, actions[at]) is some(room) {
+      replay_actions(start, actions[..at + 1]) is some(next)
+        and identical(next.room, room)
+        and next.moves == turn.moves + [move_of(actions[at], turn.room, room)]
+    } else {
+      replay_actions(start, actions[..at + 1]) is none
+    }
+  }
+
+  prove actions[..at + 1][..at] == actions[..at]
+}
+
+pub proof fn begins_with_its_steps(props: [Prop], steps: [Step], count: Int) {
   require 0 <= count <= steps.size
   decreases steps.size
-  claim if replay(props, steps[..count]) is none { replay(props, steps) is none }
+  claim if replay(props, steps) is some(whole) {
+    replay(props, steps[..count]) is some(run)
+      and run.stops.is_prefix_of(whole.stops)
+      and run.moves.is_prefix_of(whole.moves)
+  }
 
   if count < steps.size {
-    fails_with_its_steps(props, steps[..steps.size - 1], count)
+    begins_with_its_steps(props, steps[..steps.size - 1], count)
     prove steps[..steps.size - 1][..count] == steps[..count]
   }
 }
 
-pub proof fn fails_with_its_actions(start: Room, actions: [Action], count: Int) {
+pub proof fn begins_with_its_actions(start: Room, actions: [Action], count: Int) {
   require 0 <= count <= actions.size
   decreases actions.size
-  claim if replay_actions(start, actions[..count]) is none {
-    replay_actions(start, actions) is none
+  claim if replay_actions(start, actions) is some(whole) {
+    replay_actions(start, actions[..count]) is some(turn) and turn.moves.is_prefix_of(whole.moves)
   }
 
   if count < actions.size {
-    fails_with_its_actions(start, actions[..actions.size - 1], count)
+    begins_with_its_actions(start, actions[..actions.size - 1], count)
     prove actions[..actions.size - 1][..count] == actions[..count]
   }
 }

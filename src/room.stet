@@ -3,6 +3,7 @@
 
 part proofs/cues
 
+import ./effects { has_effect }
 import ./forecast { Forecast, events_due, shortest_wait }
 import ./fraction { Fraction, Overflow, equal_values_are_equal, only_one_has_its_value, zero }
 import ./physics {
@@ -94,6 +95,7 @@ pub fn Room.now(self) -> Fraction { @present().time }
 
 pub fn Room.act(edit self, action: Action) {
   claim @entries.size == (old @entries).size and carries_on(old @entries, @entries)
+  claim if succeeds { has_effect(action, old @props, @props) }
   claim if succeeds { adds_actions([action], old @entries, @entries) }
   claim if succeeds and (old self).is_true() { @is_true() and adds_layouts(old @scenes, @scenes) }
 
@@ -129,6 +131,7 @@ pub fn Room.wait_for(edit self, cue: Cue) {
 
   claim if succeeds { uses_up(cue, old self, self) }
   claim if cue is :now { succeeds }
+  claim if succeeds and @now() == (old self).now() { @props == old @props }
 
   // A step on an amount that's there to be seen is taken at once.
   claim if (old self).shows_amount(cue) { succeeds and @now() == (old self).now() }

@@ -63,6 +63,37 @@ proof fn grains_of_sum(sum: Fraction, a: Fraction, b: Fraction) {
   cancel(sum.grains(), a.grains() + b.grains(), s * p * q)
 }
 
+// So a sum or a difference only overflows if no fraction has that many grains.
+pub proof fn goes_by_grains(a: Fraction, b: Fraction) {
+  claim every sum: Fraction {
+    if sum.grains() == a.grains() + b.grains() { sum.is_sum(a, b) }
+  } by {
+    sum_of_grains(sum, a, b)
+  }
+
+  claim every difference: Fraction {
+    if difference.grains() == a.grains() - b.grains() { difference.is_difference(a, b) }
+  } by {
+    sum_of_grains(a, difference, b)
+  }
+}
+
+proof fn sum_of_grains(sum: Fraction, a: Fraction, b: Fraction) {
+  require sum.grains() == a.grains() + b.grains()
+  claim sum.is_sum(a, b)
+
+  // This is the argument of `grains_of_sum`, run backward.
+  (s, p, q) = (sum.denominator, a.denominator, b.denominator)
+  grains_are_exact(sum)
+  grains_are_exact(a)
+  grains_are_exact(b)
+  multiply_both_sides(sum.grains() * s, sum.numerator * unit(), p * q)
+  multiply_both_sides(a.grains() * p, a.numerator * unit(), s * q)
+  multiply_both_sides(b.grains() * q, b.numerator * unit(), s * p)
+  multiply_both_sides(sum.grains(), a.grains() + b.grains(), s * p * q)
+  cancel(sum.numerator * p * q, (a.numerator * q + b.numerator * p) * s, unit())
+}
+
 proof fn grains_of_product(product: Fraction, a: Fraction, b: Fraction) {
   require product.equals_ratio(a.numerator * b.numerator, a.denominator * b.denominator)
   claim product.grains() * unit() == a.grains() * b.grains()
