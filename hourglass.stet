@@ -2,6 +2,7 @@
 
 part src/proofs/steps
 
+import ./src/answers { is_met, lists_misses }
 import ./src/fair_play { counts, earlier_steps_stand, stands }
 import ./src/fraction { Fraction, Overflow }
 import ./src/goals { Readings }
@@ -138,6 +139,19 @@ export fn judge(puzzle: Puzzle, letter: Letter) -> Verdict {
       and not stands(props, puzzle.rules, steps[..objection.step + 1])
   }
 
+  // It's solved just if it isn't refused and it meets every goal. Otherwise it lists the misses.
+  claim (result is :solved(_, _))
+    == (stands(props, puzzle.rules, steps)
+      and replay(props, steps) is some(run)
+      and every index in 0..puzzle.goals.size {
+        is_met(index, puzzle.goals, letter.answers, run.stops)
+      })
+
+  claim if result is :missed(misses, _, _) {
+    replay(props, steps) is some(run)
+      and lists_misses(misses, puzzle.goals.size, puzzle.goals, letter.answers, run.stops)
+  }
+
   // A puzzle never makes an unsound step acceptable, or changes a timeline.
   claim if play(props, steps) fails _ { result is :refused(_, _) }
   claim if result is :missed(_, timeline, _) | :solved(timeline, _) {
@@ -158,12 +172,12 @@ export fn judge(puzzle: Puzzle, letter: Letter) -> Verdict {
   var room = Room(puzzle.props), ledger = Ledger(), readings = Readings(letter.answers)
   for index, step in letter.steps {
     invariant stands(props, puzzle.rules, steps[..index]) and ledger.is_at(room.now(), room.props)
-    invariant readings.step_times.size == index
+    invariant readings.step_times.size == index and readings.covers(letter.answers)
     invariant room.now().grains() == time_before(readings.step_times, index)
     invariant replay(props, steps[..index]) is some(run)
       and identical(run.room, room)
       and ledger.moves == run.moves
-      and readings.step_times == run.stops.map(stop => stop.time)
+      and readings.stops == run.stops
 
     proof one_more_turn(props, steps, index)
     judge_step(edit room, edit ledger, puzzle.rules, index, step) catch objection {
@@ -183,6 +197,13 @@ export fn judge(puzzle: Puzzle, letter: Letter) -> Verdict {
 
   prove steps[..steps.size] == steps
   misses = readings.misses(puzzle.goals, letter.answers)
+
+  // One miss is enough to show that the letter isn't a solution.
+  prove if misses.size > 0 {
+    misses[0].goal < puzzle.goals.size
+      and not is_met(misses[0].goal, puzzle.goals, letter.answers, readings.stops)
+  }
+
   timeline = Timeline { entries: room.entries, step_times: readings.step_times }
   if misses.is_empty() { return :solved(timeline, ledger.tally) }
   :missed(misses, timeline, ledger.tally)

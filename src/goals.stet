@@ -1,9 +1,11 @@
 // Measures what each answer names, and compares that with its goal.
 
-import ./fraction { Fraction }
+import ./answers { held_after, is_met, lists_misses, meets }
+import ./fraction { Fraction, equal_values_are_equal, goes_by_grains }
 import ./plan { PropId }
 import ./props { PropState }
 import ./puzzle { Answer, Goal }
+import ./replay { Stop }
 import ./timeline { time_before }
 import ./verdict { Measure, Miss }
 
@@ -14,16 +16,36 @@ pub type Readings {
   pub readonly step_times: List<Fraction> = [],
   // The water just after a step, in a jug.
   water: Map<(Size, PropId), Fraction> = Map(),
+  pub readonly stops: ProofOnly<List<Stop>> = proof_only([]),
 }
+  claim @step_times == @stops.map(stop => stop.time)
+  claim every key: (Size, PropId) {
+    @water.get(key)
+      == if is_asked(@asked, key.0, key.1) { held_after(key.0, key.1, @stops) } else { none }
+  }
   claim every j in 0..@step_times.size {
     every i in 0..j { @step_times[i].grains() <= @step_times[j].grains() }
   }
 
+spec fn is_asked(asked: Map<Size, List<PropId>>, step: Size, id: PropId) -> Bool {
+  asked.get(step) is some(ids) and ids.has(id)
+}
+
+spec fn asks_about(asked: Map<Size, List<PropId>>, answer: Answer) -> Bool {
+  if answer is :water(step, jug) { is_asked(asked, step, jug) } else { true }
+}
+
+pub spec fn Readings.covers(self, answers: [Answer]) -> Bool {
+  every answer in answers { asks_about(@asked, answer) }
+}
+
 pub fn Readings.new(answers: [Answer]) -> Readings {
-  claim result.step_times.size == 0
+  claim result.stops.size == 0 and result.covers(answers)
 
   var asked = Map<Size, List<PropId>>()
-  for answer in answers {
+  for at, answer in answers {
+    invariant every earlier in answers[..at] { asks_about(asked, earlier) }
+
     if answer is :water(step, jug) { asked.get_or_insert(step, []).push(jug) }
   }
 
@@ -33,21 +55,42 @@ pub fn Readings.new(answers: [Answer]) -> Readings {
 // Notes the time of the next step, and the props as it leaves them.
 pub fn Readings.note(edit self, time: Fraction, props: [PropState]) {
   proved require time_before(@step_times, @step_times.size) <= time.grains()
-  claim @step_times == old @step_times + [time]
+  claim @step_times == old @step_times + [time] and @stops == old @stops + [Stop { time, props }]
+  claim identical(@asked, old @asked)
 
   step = @step_times.size
-  @step_times.push(time)
-  for id in @asked.get(step) else return {
-    if props.get(id) is some(:jug(jug)) { @water[(step, id)] = jug.water }
+  if @asked.get(step) is some(ids) {
+    for at, id in ids {
+      invariant every key: (Size, PropId) {
+        @water.get(key)
+          == if key.0 == step and ids[..at].has(key.1) and props.get(key.1) is some(:jug(jug)) {
+            some(jug.water)
+          } else {
+            (old @water).get(key)
+          }
+      }
+
+      if props.get(id) is some(:jug(jug)) { @water[(step, id)] = jug.water }
+    }
   }
+
+  @step_times.push(time)
+  @stops = proof_only(@stops + [Stop { time, props }])
 }
 
 // Returns the goals that aren't met, in order.
 pub fn Readings.misses(self, goals: [Goal], answers: [Answer]) -> List<Miss> {
+  proved require @covers(answers)
+  claim lists_misses(result, goals.size, goals, answers, @stops)
+
   var misses = List<Miss>()
   for index, goal in goals {
+    invariant lists_misses(misses, index, goals, answers, @stops)
+
     measure = if index < answers.size { @measure(goal, answers[index]) } else { :no_answer }
     has_forbidden_preparation = index < answers.size and @is_prepared(goal, answers[index])
+    prove is_met(index, goals, answers, @stops)
+      == (not has_forbidden_preparation and measure == :amount(goal.amount()))
     if has_forbidden_preparation or measure != :amount(goal.amount()) {
       misses.push(Miss { goal: index, measure, has_forbidden_preparation })
     }
@@ -57,6 +100,11 @@ pub fn Readings.misses(self, goals: [Goal], answers: [Answer]) -> List<Miss> {
 }
 
 fn Readings.measure(self, goal: Goal, answer: Answer) -> Measure {
+  claim if asks_about(@asked, answer) {
+    meets(answer, goal, @stops)
+      == (result == :amount(goal.amount()) and not @is_prepared(goal, answer))
+  }
+
   match answer {
     :time(first, second) if goal is :time(_, _) => @time_between(first, second)
     :water(step, jug) if goal is :water(_) => @water_after(step, jug)
@@ -65,9 +113,18 @@ fn Readings.measure(self, goal: Goal, answer: Answer) -> Measure {
 }
 
 fn Readings.time_between(self, first: Size, second: Size) -> Measure {
+  claim every time: Fraction {
+    (result == :amount(time))
+      == (first <= second < @step_times.size
+        and time.grains() == @step_times[second].grains() - @step_times[first].grains())
+  } by {
+    if result is :amount(found) { equal_values_are_equal(found, time) }
+  }
+
   start = @step_times.get(first) else return :no_such_step(first)
   end = @step_times.get(second) else return :no_such_step(second)
   if second < first { return :backward }
+  proof goes_by_grains(end, start)
   :amount(end.minus(start) catch _ { return :overflow })
 }
 

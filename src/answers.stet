@@ -1,0 +1,46 @@
+// What it means for an answer to meet its goal. Only claims use this, and it calls none of the code
+// that it judges.
+
+import ./fraction { Fraction }
+import ./plan { PropId }
+import ./puzzle { Answer, Goal }
+import ./replay { Stop }
+import ./verdict { Miss }
+
+// The misses are just those of the first `count` goals that aren't met.
+pub spec fn lists_misses(
+  misses: [Miss],
+  count: Int,
+  goals: [Goal],
+  answers: [Answer],
+  stops: [Stop],
+) -> Bool {
+  (every miss in misses {
+    miss.goal < count and not is_met(miss.goal, goals, answers, stops)
+  })
+    and every index in 0..count {
+      is_met(index, goals, answers, stops) or any miss in misses { miss.goal == index }
+    }
+}
+
+// Goal number `index` has an answer, which meets it exactly.
+pub spec fn is_met(index: Int, goals: [Goal], answers: [Answer], stops: [Stop]) -> Bool {
+  opaque
+
+  0 <= index < min(goals.size, answers.size) and meets(answers[index], goals[index], stops)
+}
+
+pub spec fn meets(answer: Answer, goal: Goal, stops: [Stop]) -> Bool {
+  match goal {
+    :time(amount, preparation) => answer is :time(first, second)
+      and first <= second < stops.size
+      and stops[second].time.grains() - stops[first].time.grains() == amount.grains()
+      and (preparation is :allowed or stops[first].time.grains() == 0)
+    :water(amount) => answer is :water(step, jug) and held_after(step, jug, stops) == some(amount)
+  }
+}
+
+// Returns the water in a jug just after a step, if there are both.
+pub spec fn held_after(step: Size, id: PropId, stops: [Stop]) -> Fraction? {
+  if (try stops.get(step)).props.get(id) is some(:jug(jug)) { jug.water } else { none }
+}
