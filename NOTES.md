@@ -44,3 +44,4 @@
 - Where an answer has several faults, the first of these is given: it's missing, it's of the wrong kind, it names no such step, it names no such jug, its steps are in the wrong order, or its time is too large to hold. A prop that isn't a jug is no such jug.
 - An answer's steps are in order by their numbers, even if they fall at the same time. Naming one step twice measures 0.
 - Forbidden preparation is reported whenever an answer names two steps in order and the first is after time 0, even if the time between them is wrong or too large to hold.
+- A step number, a prop number or a limit on flips or matches that's above 2^56 is turned away, even in a spare answer.

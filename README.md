@@ -1,7 +1,8 @@
 # Hourglasses, Candles and Leaky Jugs
 
 A library for Rust programs that checks solutions to timing puzzles. Give `play` the props and a
-reader's steps. It returns an exact timeline, or the first step that relies on guessing.
+reader's steps. It returns an exact timeline, or the first step that relies on guessing. Give
+`judge` a puzzle and a reader's letter, and it also checks the goals and the house rules.
 
 ## Using it
 
@@ -38,13 +39,13 @@ fn main() -> Result<(), Box<dyn std::error::Error>> {
 }
 ```
 
-hosts/rust is a small caller, which checks four letters and prints a column:
+hosts/rust is a small caller, which judges six letters and prints a column:
 
 ```sh
 cargo run --manifest-path hosts/rust/Cargo.toml
 ```
 
-## Puzzles
+## Props and steps
 
 Props and steps are numbered from 0. Use any one unit of time, and any one of water.
 
@@ -70,6 +71,60 @@ makes no sense, such as an overfull jug, is an `Error::Call`, and nothing is pla
 Make a fraction with `Fraction::new`, and don't change its fields. Rust's `==`, `<`, `cmp`, `min`,
 `max` and `sort` go exactly by value, and `later.minus(&earlier)` is the time between two steps.
 
+## Judging a letter
+
+```rust
+use stet_hourglass::{Action::*, *};
+
+fn main() -> Result<(), Box<dyn std::error::Error>> {
+    let pints = |number| Fraction::new(number, 1);
+    let mut puzzle = Puzzle {
+        props: vec![
+            Prop::Jug(Jug::with_defaults(pints(3)?)),
+            Prop::Jug(Jug::with_defaults(pints(5)?)),
+        ],
+        goals: vec![Goal::Water(pints(2)?)],
+        rules: HouseRules { forbids_draining: true, ..HouseRules::default() },
+    };
+    let actions = vec![Fill(1), Pour(1, 0, Until::EmptyOrFull)];
+    let letter = Letter {
+        steps: vec![Step { cue: Cue::Now, actions }],
+        answers: vec![Answer::Water(0, 1)], // Jug 1, just after step 0.
+    };
+    assert_eq!(
+        judge(&puzzle, &letter)?.to_string(),
+        "solved (time 0, 0 flips, 0 matches, 5 from the tap)"
+    );
+
+    puzzle.rules.max_tap_water = Some(pints(4)?);
+    assert_eq!(
+        judge(&puzzle, &letter)?.to_string(),
+        "refused: action 0 of step 0 breaks a house rule: at most 4 from the tap"
+    );
+    Ok(())
+}
+```
+
+A letter has an answer for each goal, in order, and spare answers are ignored.
+
+| Goal | Its answer names | And measures |
+|-|-|-|
+| `Time` | two steps | From the first to the second. With `Preparation::Forbidden`, the first has to fall at time 0. |
+| `Water` | a step and a jug | What the jug holds just after that step's actions. |
+
+`HouseRules` may forbid draining, laying a glass down or snuffing, set a deadline for every step, and
+limit the flips, the matches and the water from the tap. A limit may be zero, and may be reached
+exactly. NOTES.md says what each action costs.
+
+| `Verdict` | It gives |
+|-|-|
+| `Refused` | The first thing that's wrong: the step, the action if one is at fault, and whether it's a guess, a mistake, an overflow or a broken house rule. Also the timeline of the steps before that one. |
+| `Missed` | Each goal that isn't met, with its measure or why it has none, and whether there was forbidden preparation. Also the timeline and the tally. |
+| `Solved` | The timeline and the tally. |
+
+A `Tally` has the last step's time, and the flips, matches and tap water that were used. A puzzle that
+makes no sense, such as one with a goal of zero, is a `CallError`, and nothing is judged.
+
 ## What's proved
 
 `play` always ends, and never panics. For any props and steps, if it returns a timeline:
@@ -93,6 +148,15 @@ Make a fraction with `Fraction::new`, and don't change its fields. Rust's `==`, 
 - **An uneven candle's length tells nothing.** No step waits for a mark on one, or for any length
   of it but zero. No entry gives its length.
 
+`judge` always ends, and never panics. For any puzzle and letter:
+
+- **It's solved exactly when** `play` accepts its steps, it keeps every house rule, its tally fits at
+  each action, and it meets every goal exactly. If only the goals fail, it's missed, and the goals
+  that it lists are just those that aren't met. Otherwise it's refused, at the first step that fails.
+- **A puzzle never makes an unsound step acceptable, or changes a timeline.** A letter's timeline is
+  the one that `play` gives for its steps, or for those before the one that's refused.
+- **The tally is exactly what the letter used.**
+
 Each sum, difference, product and quotient of fractions is exact and in lowest terms, and overflows
 only if its answer doesn't fit. `is_below` and `==` compare values, and so does comparing two
 fractions' fields in turn, which is how Rust orders them.
@@ -107,13 +171,16 @@ These are proved of the parts of `play` that judge a cue and an action:
 - An action is only called a guess or a mistake if there's no sound way to do it.
 
 "True" and "sound" mean what src/physics.stet, src/effects.stet, src/scenes.stet and
-src/timeline.stet say. The proofs leave out running out of memory or time.
+src/timeline.stet say. src/fair_play.stet says what a letter uses and when it keeps the house rules,
+and src/answers.stet says when it meets a goal. The proofs leave out running out of memory or time.
 
 ## What's only tested
 
 - That a sound plan is accepted as a whole, including a step whose cue names the present moment by
   the clock or by an event.
-- Which step a refusal names, its reason and its wording.
+- Which step a refusal by `play` names, its reason and its wording.
+- Which action a refusal by `judge` names, and its reason.
+- The order of the missed goals, what's said of each, and the wording of a verdict.
 - That a step overflows only if one of the fractions that NOTES.md lists doesn't fit. Those aren't
   all in the timeline, so a plan with huge numbers can be refused though its timeline would fit.
 - The order of the events in an entry, and that none is listed twice.
@@ -121,6 +188,9 @@ src/timeline.stet say. The proofs leave out running out of memory or time.
 
 Random plans are compared with two models. One counts grains and ticks, in a room of seven props.
 The other uses fractions of any size, in rooms of up to twelve props of any kinds and sizes, with
-steps that may name a missing prop or the wrong kind. The props and steps that Rust passes in are
-checked at run time: a fraction has to be just as `Fraction::new` would make it, a size above zero, a
-mark on its prop, and a jug not overfull. So is a call of `minus` whose answer would be negative.
+steps that may name a missing prop or the wrong kind. Random letters and puzzles are compared with a
+plain judge that's built on the second.
+
+What Rust passes in is checked at run time: a fraction has to be just as `Fraction::new` would make
+it, a size or a goal above zero, a mark on its prop, and a jug not overfull. So is a call of `minus`
+whose answer would be negative.
