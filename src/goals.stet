@@ -89,8 +89,6 @@ pub fn Readings.misses(self, goals: [Goal], answers: [Answer]) -> List<Miss> {
 
     measure = if index < answers.size { @measure(goal, answers[index]) } else { :no_answer }
     has_forbidden_preparation = index < answers.size and @is_prepared(goal, answers[index])
-    prove is_met(index, goals, answers, @stops)
-      == (not has_forbidden_preparation and measure == :amount(goal.amount()))
     if has_forbidden_preparation or measure != :amount(goal.amount()) {
       misses.push(Miss { goal: index, measure, has_forbidden_preparation })
     }

@@ -86,8 +86,6 @@ pub proof fn one_more_turn(props: [Prop], steps: [Step], index: Int) {
       replay(props, steps[..index + 1]) is none
     }
   }
-
-  prove steps[..index + 1][..index] == steps[..index]
 }
 
 pub proof fn one_more_action(start: Room, actions: [Action], at: Int) {
@@ -101,8 +99,6 @@ pub proof fn one_more_action(start: Room, actions: [Action], at: Int) {
       replay_actions(start, actions[..at + 1]) is none
     }
   }
-
-  prove actions[..at + 1][..at] == actions[..at]
 }
 
 pub proof fn begins_with_its_steps(props: [Prop], steps: [Step], count: Int) {
@@ -114,10 +110,7 @@ pub proof fn begins_with_its_steps(props: [Prop], steps: [Step], count: Int) {
       and run.moves.is_prefix_of(whole.moves)
   }
 
-  if count < steps.size {
-    begins_with_its_steps(props, steps[..steps.size - 1], count)
-    prove steps[..steps.size - 1][..count] == steps[..count]
-  }
+  if count < steps.size { begins_with_its_steps(props, steps[..steps.size - 1], count) }
 }
 
 pub proof fn begins_with_its_actions(start: Room, actions: [Action], count: Int) {
@@ -129,6 +122,5 @@ pub proof fn begins_with_its_actions(start: Room, actions: [Action], count: Int)
 
   if count < actions.size {
     begins_with_its_actions(start, actions[..actions.size - 1], count)
-    prove actions[..actions.size - 1][..count] == actions[..count]
   }
 }

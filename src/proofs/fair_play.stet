@@ -18,8 +18,6 @@ pub proof fn one_more_move(moves: [Move], move: Move) {
       and fits(tap_water_of(move))
       and fits(tap_water_in(all))
       and max(flips_in(all), matches_in(all)) <= Size.largest())
-
-  prove all[..all.size - 1] == moves
 }
 
 pub proof fn allows_one_more(rules: HouseRules, moves: [Move], move: Move) {
@@ -39,10 +37,7 @@ proof fn allows_earlier_moves(rules: HouseRules, earlier: [Move], moves: [Move])
   if earlier.size < moves.size {
     last = moves.size - 1
     allows_earlier_moves(rules, earlier, moves[..last])
-    one_more_move(moves[..last], moves[last])
     prove moves[..last] + [moves[last]] == moves
-  } else {
-    prove earlier == moves
   }
 }
 
