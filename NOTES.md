@@ -1,14 +1,13 @@
 # Notes
 
 ## Open questions
-- **Does laying down a glass that has run out change anything?** I took it that it does, since the glass is then on its side. So it breaks a rule against laying down, though no sand was running.
-- **Does a puzzle that can't be solved make no sense?** I took it that it makes sense. A goal of more water than any jug holds, or of water with no jug, is judged as usual, and every letter misses it. Only a bad prop, a bad fraction or a goal of zero is turned away.
+- **Can an uneven candle meet a goal of length?** I took it that it can't. The ticket speaks of any candle, but the time that an uneven one has burned doesn't say how long it is, and rule 4 comes first. So once it's partly burned, an answer that names it is missed with no measure, and says why. It measures 1 until it has burned at all, and 0 once it's gone, since anyone can see those. The puzzle isn't turned away, and the letter isn't refused.
 
 ## Rules that must always hold
 1. **Nothing is rounded.** Every time and amount is exact, and one that's too large to hold is refused.
 2. **Nobody acts on a guess.** Each step happens at the start or at an event that can be seen, and each pour stops at a level that can be seen.
 3. **The timeline is whole.** It has every event up to the last step, in order and at its true time, and events that happen at the same time are reported together.
-4. **An uneven candle's length tells nothing.** No step may go by it, and no timeline gives it.
+4. **An uneven candle's length tells nothing.** No step may go by it, no timeline gives it, and it meets no goal of length.
 5. **Nothing comes from nowhere.** A flip keeps the sand, and a pour keeps the water.
 6. **A sound solution is accepted by `play`,** and an unsound one is refused at its first bad step, unless a step overflows.
 7. **Fractions compare by value.** No comparison that compiles gives a wrong answer for two fractions that the library made.
@@ -38,10 +37,13 @@
 - A caller can write over a fraction's fields. The library turns such a fraction away, but Rust's own comparisons may misorder it.
 - Within a letter's step, the cue is judged first, then the deadline, then each action in turn: by `play`'s rules, and then by the house rules. Steps after the last answer are judged too.
 - Every flip counts. Any other action that changes nothing costs nothing, and breaks no house rule.
+- Laying down a glass that has run out changes something, so it breaks a rule against laying down.
 - A fill takes from the tap just what it adds. Draining to a mark is draining. Leaks and pours between jugs are neither tap nor drain, and nothing is refunded.
 - Lighting an unlit end takes a match, unless some candle is alight just then, or a match has already been struck at this time, by any step. A candle that has just run out isn't alight.
 - A letter's fill is also an overflow if its water, or the total from the tap, doesn't fit. That's so with or without a limit, and comes before the limit.
-- Where an answer has several faults, the first of these is given: it's missing, it's of the wrong kind, it names no such step, it names no such jug, its steps are in the wrong order, or its time is too large to hold. A prop that isn't a jug is no such jug.
+- A puzzle that can't be solved, such as one that asks for water with no jug, is judged as usual, and every letter misses it. Only a bad prop, a bad fraction, a goal of zero or a goal of length that isn't below 1 makes no sense, and is turned away.
+- A goal of length is a share of a candle's whole length. Its answer measures the share that's left just after a step's actions, whichever ends it burned from. The candle may still be alight, and needn't have a mark there.
+- Where an answer has several faults, the first of these is given: it's missing, it's of the wrong kind, it names no such step, it names no such jug or candle, its candle is uneven and partly burned, its steps are in the wrong order, or its time is too large to hold. A prop that isn't a jug is no such jug, and one that isn't a candle is no such candle.
 - An answer's steps are in order by their numbers, even if they fall at the same time. Naming one step twice measures 0.
 - Forbidden preparation is reported whenever an answer names two steps in order and the first is after time 0, even if the time between them is wrong or too large to hold.
 - A step number, a prop number or a limit on flips or matches that's above 2^56 is turned away, even in a spare answer.
