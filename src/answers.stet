@@ -1,7 +1,8 @@
 // What it means for an answer to meet its goal. Only claims use this, and it calls none of the code
 // that it judges.
 
-import ./fraction { Fraction }
+import ./candle { CandleState }
+import ./fraction { Fraction, unit }
 import ./plan { PropId }
 import ./puzzle { Answer, Goal }
 import ./replay { Stop }
@@ -37,10 +38,19 @@ pub spec fn meets(answer: Answer, goal: Goal, stops: [Stop]) -> Bool {
       and stops[second].time.grains() - stops[first].time.grains() == amount.grains()
       and (preparation is :allowed or stops[first].time.grains() == 0)
     :water(amount) => answer is :water(step, jug) and held_after(step, jug, stops) == some(amount)
+    :length(share) => answer is :length(step, id)
+      and candle_after(step, id, stops) is some(candle)
+      and candle.burn is :even(_)
+      and unit() - candle.top.burned.grains() - candle.bottom.burned.grains() == share.grains()
   }
 }
 
 // Returns the water in a jug just after a step, if there are both.
-pub spec fn held_after(step: Size, id: PropId, stops: [Stop]) -> Fraction? {
+spec fn held_after(step: Size, id: PropId, stops: [Stop]) -> Fraction? {
   if (try stops.get(step)).props.get(id) is some(:jug(jug)) { jug.water } else { none }
+}
+
+// Returns a candle as a step leaves it, if there are both.
+spec fn candle_after(step: Size, id: PropId, stops: [Stop]) -> CandleState? {
+  if (try stops.get(step)).props.get(id) is some(:candle(candle)) { candle } else { none }
 }

@@ -39,6 +39,8 @@ pub fn CandleState.new(candle: Candle) -> CandleState {
   CandleState { duration, burn, wax: one, top: EndState {}, bottom: EndState {} }
 }
 
+pub fn CandleState.is_whole(self) -> Bool { @wax == one }
+
 pub fn CandleState.is_spent(self) -> Bool { @wax.is_zero() }
 
 pub fn CandleState.is_lit(self, end: End) -> Bool { @state_of(end).is_lit }

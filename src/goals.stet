@@ -1,6 +1,6 @@
 // Measures what each answer names, and compares that with its goal.
 
-import ./answers { held_after, is_met, lists_misses, meets }
+import ./answers { is_met, lists_misses, meets }
 import ./fraction { Fraction, equal_values_are_equal, goes_by_grains }
 import ./plan { PropId }
 import ./props { PropState }
@@ -14,25 +14,42 @@ pub type Readings {
   // The props that the answers name at each step. Only those are read.
   asked: Map<Size, List<PropId>>,
   pub readonly step_times: List<Fraction> = [],
-  // The water just after a step, in a jug.
-  water: Map<(Size, PropId), Fraction> = Map(),
+  // What was read just after a step, of a prop.
+  taken: Map<(Size, PropId), Reading> = Map(),
   pub readonly stops: ProofOnly<List<Stop>> = proof_only([]),
 }
   claim @step_times == @stops.map(stop => stop.time)
   claim every key: (Size, PropId) {
-    @water.get(key)
-      == if is_asked(@asked, key.0, key.1) { held_after(key.0, key.1, @stops) } else { none }
+    @taken.get(key)
+      == if is_asked(@asked, key.0, key.1) { reading_after(key.0, key.1, @stops) } else { none }
   }
   claim every j in 0..@step_times.size {
     every i in 0..j { @step_times[i].grains() <= @step_times[j].grains() }
   }
+
+type Reading = water(Fraction) | length(Fraction) | unknown_length
+
+// No goal is about a glass. An uneven candle's length is only known while it's whole, or once it's
+// gone.
+fn reading_of(props: [PropState], id: PropId) -> Reading? {
+  match try props.get(id) {
+    :glass(_) => none
+    :jug(jug) => :water(jug.water)
+    :candle(candle) if candle.is_whole() or candle.is_spent() => :length(candle.wax)
+    :candle(candle) => :length(candle.length() else return :unknown_length)
+  }
+}
+
+spec fn reading_after(step: Size, id: PropId, stops: [Stop]) -> Reading? {
+  reading_of((try stops.get(step)).props, id)
+}
 
 spec fn is_asked(asked: Map<Size, List<PropId>>, step: Size, id: PropId) -> Bool {
   asked.get(step) is some(ids) and ids.has(id)
 }
 
 spec fn asks_about(asked: Map<Size, List<PropId>>, answer: Answer) -> Bool {
-  if answer is :water(step, jug) { is_asked(asked, step, jug) } else { true }
+  if answer is :water(step, id) | :length(step, id) { is_asked(asked, step, id) } else { true }
 }
 
 pub spec fn Readings.covers(self, answers: [Answer]) -> Bool {
@@ -46,7 +63,7 @@ pub fn Readings.new(answers: [Answer]) -> Readings {
   for at, answer in answers {
     invariant every earlier in answers[..at] { asks_about(asked, earlier) }
 
-    if answer is :water(step, jug) { asked.get_or_insert(step, []).push(jug) }
+    if answer is :water(step, id) | :length(step, id) { asked.get_or_insert(step, []).push(id) }
   }
 
   Readings { asked }
@@ -62,15 +79,15 @@ pub fn Readings.note(edit self, time: Fraction, props: [PropState]) {
   if @asked.get(step) is some(ids) {
     for at, id in ids {
       invariant every key: (Size, PropId) {
-        @water.get(key)
-          == if key.0 == step and ids[..at].has(key.1) and props.get(key.1) is some(:jug(jug)) {
-            some(jug.water)
+        @taken.get(key)
+          == if key.0 == step and ids[..at].has(key.1) {
+            reading_of(props, key.1)
           } else {
-            (old @water).get(key)
+            (old @taken).get(key)
           }
       }
 
-      if props.get(id) is some(:jug(jug)) { @water[(step, id)] = jug.water }
+      if reading_of(props, id) is some(reading) { @taken[(step, id)] = reading }
     }
   }
 
@@ -106,6 +123,7 @@ fn Readings.measure(self, goal: Goal, answer: Answer) -> Measure {
   match answer {
     :time(first, second) if goal is :time(_, _) => @time_between(first, second)
     :water(step, jug) if goal is :water(_) => @water_after(step, jug)
+    :length(step, candle) if goal is :length(_) => @length_after(step, candle)
     else => :wrong_kind
   }
 }
@@ -128,7 +146,16 @@ fn Readings.time_between(self, first: Size, second: Size) -> Measure {
 
 fn Readings.water_after(self, step: Size, jug: PropId) -> Measure {
   if step >= @step_times.size { return :no_such_step(step) }
-  :amount(@water.get((step, jug)) else return :no_such_jug(jug))
+  if @taken.get((step, jug)) is some(:water(water)) { :amount(water) } else { :no_such_jug(jug) }
+}
+
+fn Readings.length_after(self, step: Size, candle: PropId) -> Measure {
+  if step >= @step_times.size { return :no_such_step(step) }
+  match @taken.get((step, candle)) {
+    some(:length(share)) => :amount(share)
+    some(:unknown_length) => :uneven_candle(candle)
+    else => :no_such_candle(candle)
+  }
 }
 
 // The goal forbids preparation, and the answer's time begins after the start.

@@ -8,7 +8,11 @@ import ./props { Prop }
 pub data Puzzle { props: List<Prop>, goals: List<Goal> = [], rules: HouseRules = HouseRules {} }
 
 // An amount that has to be measured exactly.
-pub type Goal = time(Positive, Preparation) | water(Positive)
+pub type Goal = time(Positive, Preparation) | water(Positive) | length(Stub)
+
+// What's to be left of a candle, as a share of its whole length.
+pub type Stub = Fraction
+  where 0 < it.numerator < it.denominator, "a goal of length has to be between 0 and 1"
 
 // Whether the time that's measured may begin after time 0.
 pub type Preparation = allowed | forbidden
@@ -22,9 +26,12 @@ pub type Answer =
   | time(Size, Size)
   // What there is, just after this step's actions, in this jug.
   | water(Size, PropId)
+  // The share that's left, just after this step's actions, of this candle's length.
+  | length(Size, PropId)
 
 pub fn Goal.amount(self) -> Fraction {
   match self {
     :time(amount, _) | :water(amount) => amount
+    :length(share) => share
   }
 }

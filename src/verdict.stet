@@ -39,10 +39,13 @@ pub data Miss { goal: Size, measure: Measure, has_forbidden_preparation: Bool }
 pub type Measure =
   | amount(Fraction)
   | no_answer
-  // It gives water for a goal of time, or time for a goal of water.
+  // It's an answer for another kind of goal.
   | wrong_kind
   | no_such_step(Size)
   | no_such_jug(PropId)
+  | no_such_candle(PropId)
+  // This candle burns unevenly and is partly burned, so its length isn't known.
+  | uneven_candle(PropId)
   // It names a later step before an earlier one.
   | backward
   // The time between its steps is too large to hold exactly.
@@ -108,6 +111,8 @@ pub Measure is Shown {
       :wrong_kind => "has the wrong kind of answer"
       :no_such_step(step) => "names step {step}, which the letter doesn't have"
       :no_such_jug(prop) => "names prop {prop}, but there's no such jug"
+      :no_such_candle(prop) => "names prop {prop}, but there's no such candle"
+      :uneven_candle(prop) => "names prop {prop}, which burns unevenly, so its length isn't known"
       :backward => "names a later step before an earlier one"
       :overflow => "measured a time that's too large to hold exactly"
     }

@@ -3,6 +3,7 @@
 // could be seen, and a watcher notes what has changed.
 
 import ./ratio { Ratio, exact, exactly }
+import /src/candle { Burn }
 import /src/fraction { Fraction, zero }
 import /src/plan { Action, Cue, Event, PropId, Step, Until }
 import /src/props { Prop }
@@ -163,12 +164,14 @@ pub fn ExactModel.new(props: [Prop]) -> ExactModel {
 
 pub fn ExactModel.present(self) -> read Entry { @entries[@entries.size - 1] }
 
-// All that an action can change about a prop. Only a jug has water.
-pub data Look { water: Ratio?, amount: Ratio, is_lying: Bool, flames: [Bool; 2] }
+// All that an action can change about a prop, or an answer can ask. Only a jug has water, and only
+// a candle has a way to burn.
+pub data Look { water: Ratio?, burn: Burn?, amount: Ratio, is_lying: Bool, flames: [Bool; 2] }
 
 pub fn ExactModel.looks(self) -> List<Look> {
   @columns.map(column => Look {
     water: if column.prop is :jug(_) { column.amount() } else { none },
+    burn: if column.prop is :candle(candle) { candle.burn } else { none },
     amount: column.amount(),
     is_lying: column.is_lying,
     flames: if column.is_empty() { [false, false] } else { column.is_lit },

@@ -1,9 +1,10 @@
 import ./helpers { even_candle, glass_of, jug_of, step, uneven_candle, when_out, whole }
 import ./letters { Plan, four_pints, nine_at_once, outcome, solved, two_fuses }
 import /hourglass { play }
-import /src/fraction { Fraction, zero }
+import /src/fraction { Fraction, one, zero }
 import /src/glass { Glass }
-import /src/puzzle { Answer }
+import /src/house_rules { HouseRules }
+import /src/puzzle { Answer, Stub }
 import /src/verdict { Measure, Miss, Tally }
 
 fn misses_of(plan: Plan) -> List<Miss> {
@@ -116,4 +117,119 @@ test "steps after the last answer are judged too" {
   plan = nine_at_once()
   expect outcome(Plan { ..plan, steps: plan.steps + [when_out(1)] })
     == :refused(5, none, :mistake(:never_comes))
+}
+
+fn quarter_candle() -> Plan {
+  Plan {
+    props: [even_candle(12), glass_of(9)],
+    steps: [step(:now, [:light(0, :top), :flip(1)]), when_out(1, [:snuff(0, :top)])],
+    goals: [:length(Fraction(1, 4))],
+    answers: [:length(1, 0)],
+  }
+}
+
+test "a quarter of a candle is left, whether or not it's snuffed" {
+  plan = quarter_candle()
+  expect outcome(plan) == solved(9, 1, 1, 0)
+  expect outcome(Plan { ..plan, steps: [plan.steps[0], when_out(1)] }) == solved(9, 1, 1, 0)
+  expect misses_of(Plan { ..plan, answers: [:length(0, 0)] }) == [miss(0, :amount(one))]
+}
+
+test "a length is what both flames have left just after its step, whatever later steps do" {
+  plan = Plan {
+    props: [even_candle(12), glass_of(4)],
+    steps: [
+      step(:now, [:light(0, :top), :light(0, :bottom), :flip(1)]),
+      when_out(1, [:snuff(0, :bottom)]),
+      when_out(0),
+    ],
+    goals: [:length(Fraction(1, 3))],
+    answers: [:length(1, 0)],
+  }
+
+  expect outcome(plan) == solved(8, 1, 1, 0)
+  expect measure_of(plan, [:length(2, 0)]) == :amount(zero)
+  expect misses_of(Plan { ..plan, goals: [:length(Fraction(2, 3))] })
+    == [miss(0, :amount(Fraction(1, 3)))]
+}
+
+fn all_three_kinds() -> Plan {
+  mark = Fraction(1, 5)
+  Plan {
+    props: [even_candle(10, [mark]), jug_of(5, water: 5, leak: one)],
+    steps: [step(:now, [:light(0, :top)]), step(:on(:reaches_mark(0, mark)))],
+    goals: [:length(Fraction(4, 5)), :water(whole(3)), :time(whole(2), :allowed)],
+    answers: [:length(1, 0), :water(1, 1), :time(0, 1)],
+  }
+}
+
+test "a puzzle may mix goals of all three kinds" {
+  expect outcome(all_three_kinds()) == solved(2, 0, 1, 0)
+}
+
+test "an answer of one kind is the wrong kind for a goal of another" {
+  (first, second) = each((0, 1), (0, 2), (1, 2))
+  var plan = all_three_kinds()
+  plan.answers.swap(first, second)
+  expect misses_of(plan) == [miss(first, :wrong_kind), miss(second, :wrong_kind)]
+}
+
+test "a candle's length is never taken for water, or a jug's water for a length" {
+  share = Fraction(4, 5)
+  plan = Plan {
+    ..all_three_kinds(),
+    props: [even_candle(10, [Fraction(1, 5)]), jug_of(1, water: 1, leak: Fraction(1, 10))],
+    goals: [:length(share), :water(share), :water(share), :length(share)],
+    answers: [:length(1, 0), :water(1, 1), :water(1, 0), :length(1, 1)],
+  }
+
+  expect misses_of(plan) == [miss(2, :no_such_jug(0)), miss(3, :no_such_candle(1))]
+}
+
+test "an answer for a length may have no measure" {
+  plan = quarter_candle()
+  expect measure_of(plan, [:length(1, 1)]) == :no_such_candle(1)
+  expect measure_of(plan, [:length(1, 5)]) == :no_such_candle(5)
+  expect measure_of(plan, [:length(2, 5)]) == :no_such_step(2)
+  expect measure_of(plan, [:water(2, 5)]) == :wrong_kind
+  expect measure_of(plan, []) == :no_answer
+}
+
+test "a goal of length excuses no broken house rule, and no guess" {
+  plan = quarter_candle()
+  expect outcome(plan, HouseRules { forbids_snuffing: true })
+    == :refused(1, 0, :house_rule(:no_snuffing))
+
+  by_eye = [step(:now, [:light(0, :top)]), step(:left(0, Fraction(1, 4)), [:snuff(0, :top)])]
+  expect outcome(Plan { ..plan, steps: by_eye })
+    == :refused(1, none, :guess(:nothing_to_see(whole(9))))
+}
+
+test "a goal of length is above 0 and below 1" {
+  expect Stub.of(each(zero, one, Fraction(5, 4))) is none
+
+  largest = Int.max_value()
+  expect Stub.of(Fraction(each(1, largest - 1), largest)) is not none
+}
+
+test "an uneven candle only has a measure while it's whole, or once it's gone" {
+  var plan = quarter_candle()
+  plan.props[0] = uneven_candle(12)
+  plan.steps += [step(:now, [:light(0, :top)]), when_out(0)]
+
+  // A quarter of its burning time is left at step 1, which needn't be a quarter of its length.
+  expect measure_of(plan, [:length(1, 0)]) == :uneven_candle(0)
+  expect measure_of(plan, [:length(0, 0)]) == :amount(one)
+  expect measure_of(plan, [:length(3, 0)]) == :amount(zero)
+  expect measure_of(plan, [:length(4, 0)]) == :no_such_step(4)
+}
+
+test "an uneven candle may time the burning of an even one" {
+  plan = Plan {
+    ..quarter_candle(),
+    props: [even_candle(12), uneven_candle(9)],
+    steps: [step(:now, [:light(0, :bottom), :light(1, :top)]), when_out(1)],
+  }
+
+  expect outcome(plan) == solved(9, 0, 1, 0)
 }

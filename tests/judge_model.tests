@@ -92,7 +92,7 @@ fn all_water(looks: [Look]) -> Ratio {
 pub fn JudgeModel.measure(self, answer: Answer) -> Measure {
   named: [Size; 2] = match answer {
     :time(first, second) => [first, second]
-    :water(at, _) => [at, at]
+    :water(at, _) | :length(at, _) => [at, at]
   }
 
   if named.first_where(at => at >= @history.size) is some(at) { return :no_such_step(at) }
@@ -103,6 +103,13 @@ pub fn JudgeModel.measure(self, answer: Answer) -> Measure {
     :time(_, _) => exact(end.0).minus(exact(start.0))
     :water(_, jug) =>
       (end.1.get(jug) else return :no_such_jug(jug)).water else return :no_such_jug(jug)
+    :length(_, candle) => {
+      look = end.1.get(candle) else return :no_such_candle(candle)
+      burn = look.burn else return :no_such_candle(candle)
+      is_partly_burned = look.amount != exactly(0) and look.amount != exactly(1)
+      if burn is :uneven and is_partly_burned { return :uneven_candle(candle) }
+      look.amount
+    }
   }
 
   :amount(amount.fitted() else return :overflow)
@@ -113,14 +120,23 @@ pub fn JudgeModel.outcome(self, goals: [Goal], answers: [Answer]) -> Outcome {
   for index, goal in goals {
     var measure = Measure.no_answer, is_late = false
     if answers.get(index) is some(answer) {
-      is_same_kind = (goal is :water(_)) == (answer is :water(_, _))
+      is_same_kind = match goal {
+        :time(_, _) => answer is :time(_, _)
+        :water(_) => answer is :water(_, _)
+        :length(_) => answer is :length(_, _)
+      }
+
       measure = if is_same_kind { @measure(answer) } else { :wrong_kind }
       if answer is :time(first, _) and measure is :amount(_) | :overflow {
         is_late = goal is :time(_, :forbidden) and @history[first].0 != zero
       }
     }
 
-    is_exact = goal is :time(wanted, _) | :water(wanted) and measure == :amount(wanted)
+    is_exact = match goal {
+      :time(wanted, _) | :water(wanted) => measure == :amount(wanted)
+      :length(wanted) => measure == :amount(wanted)
+    }
+
     if is_late or not is_exact {
       misses.push(Miss { goal: index, measure, has_forbidden_preparation: is_late })
     }
