@@ -6,9 +6,9 @@ import ./exact_model { ExactModel }
 import ./helpers { refusal_of, step }
 import ./judge_model { JudgeModel }
 import ./letters { Plan, outcome }
-import /src/fraction { Denominator, Positive }
+import /src/fraction { Denominator, Fraction, Positive }
 import /src/house_rules { HouseRules }
-import /src/puzzle { Answer, Goal, Preparation }
+import /src/puzzle { Answer, Goal, Preparation, Stub }
 
 fn Dealer.one_in(edit self, chances: Int) -> Bool { @rng.below(chances) == 0 }
 
@@ -28,15 +28,23 @@ fn Dealer.rules(edit self) -> HouseRules {
 
 fn Dealer.answer(edit self, steps: Int) -> Answer {
   named = @count(steps + 1)
-  if @one_in(2) { :time(@count(steps + 1), named) } else { :water(named, @any_id()) }
+  match @count(3) {
+    0 => :time(@count(steps + 1), named)
+    1 => :water(named, @any_id())
+    else => :length(named, @id_where(prop => prop is :candle(_)))
+  }
 }
 
 // It's usually the goal that the answer meets, if there is one.
 fn Dealer.goal(edit self, answer: Answer, model: JudgeModel) -> Goal {
   measured = if model.measure(answer) is :amount(amount) { Positive.of(amount) } else { none }
   wanted = if @one_in(4) { @size() } else { measured else @size() }
-  is_water = (answer is :water(_, _)) != @one_in(8)
-  if is_water { :water(wanted) } else { :time(wanted, @pick(Preparation.all)) }
+  suited_answer = if @one_in(5) { @answer(0) } else { answer }
+  match suited_answer {
+    :time(_, _) => :time(wanted, @pick(Preparation.all))
+    :water(_, _) => :water(wanted)
+    :length(_, _) => :length(Stub.of(wanted) else Fraction(1, 2))
+  }
 }
 
 // A step that's refused is dropped once the refusals are compared, so that letters grow long.
@@ -63,7 +71,7 @@ fn compare_with_model(take dealer: Dealer) {
     }
 
     model = trial
-    answers = List.filled_by(dealer.rng.below(4), _ => dealer.answer(steps.size))
+    answers = List.filled_by(dealer.rng.below(6), _ => dealer.answer(steps.size))
     var goals = answers.map(answer => dealer.goal(answer, model))
     if dealer.one_in(8) { _ = goals.pop() }
     if dealer.one_in(8) { goals.push(:water(dealer.size())) }

@@ -47,7 +47,7 @@ pub fn Dealer.prop(edit self) -> Prop {
 pub fn Dealer.any_id(edit self) -> PropId { @rng.below(@props.size + 2) }
 
 // Nearly always returns a prop that suits, if there is one.
-fn Dealer.id_where(edit self, suits: fn(Prop) -> Bool) -> PropId {
+pub fn Dealer.id_where(edit self, suits: fn(Prop) -> Bool) -> PropId {
   var ids = List<PropId>()
   for id, prop in @props {
     if suits(prop) { ids.push(id) }
