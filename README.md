@@ -39,7 +39,7 @@ fn main() -> Result<(), Box<dyn std::error::Error>> {
 }
 ```
 
-hosts/rust is a small caller, which judges six letters and prints a column:
+hosts/rust is a small caller, which judges seven letters and prints a column:
 
 ```sh
 cargo run --manifest-path hosts/rust/Cargo.toml

@@ -3,7 +3,7 @@
 use column::Item;
 use std::io::Write;
 use stet_hourglass::stet::CallError;
-use stet_hourglass::Action::{Drain, Fill, Flip, Light, Pour};
+use stet_hourglass::Action::{Drain, Fill, Flip, Light, Pour, Snuff};
 use stet_hourglass::End::{Bottom, Top};
 use stet_hourglass::Event::{FlamesMeet, RunsOut};
 use stet_hourglass::{
@@ -99,6 +99,22 @@ fn items() -> Result<Vec<Item>, CallError> {
                 answers: vec![Answer::Water(1, 1)],
             },
         },
+        Item {
+            title: "A quarter of a candle, with a sandglass",
+            names: vec!["the candle", "the nine"],
+            puzzle: Puzzle {
+                props: vec![even_candle(12), glass(9)],
+                goals: vec![Goal::Length(Fraction::new(1, 4)?)],
+                rules: any_way(),
+            },
+            letter: Letter {
+                steps: vec![
+                    step(Cue::Now, &[Light(0, Top), Flip(1)]),
+                    step(Cue::On(RunsOut(1)), &[Snuff(0, Top)]),
+                ],
+                answers: vec![Answer::Length(1, 0)],
+            },
+        },
     ])
 }
 
@@ -117,6 +133,10 @@ fn whole(numerator: i64) -> Fraction {
 
 fn glass(minutes: i64) -> Prop {
     Prop::Glass(Glass { duration: whole(minutes) })
+}
+
+fn even_candle(minutes: i64) -> Prop {
+    Prop::Candle(Candle { duration: whole(minutes), burn: Burn::Even(vec![]) })
 }
 
 fn uneven_candle(minutes: i64) -> Prop {

@@ -27,3 +27,7 @@ Nine minutes with half an uneven candle
 Four pints with two jugs, and nine from the tap
   At 0: fill the five; pour the five into the three; drain the three; pour the five into the three.
   Verdict: refused: action 0 of step 1 breaks a house rule: at most 9 from the tap.
+A quarter of a candle, with a sandglass
+  At 0: light the candle at the top; flip the nine.
+  At 9: the nine runs out; snuff the candle at the top.
+  Verdict: solved (time 9, 1 flip, 1 match, 0 from the tap).

@@ -96,6 +96,10 @@ fn a_puzzle_that_makes_no_sense_is_rejected() {
     for (puzzle, complaint) in [
         (with_goal(Goal::Time(whole(0), Preparation::Allowed)), "more than zero"),
         (with_goal(Goal::Water(whole(0))), "more than zero"),
+        (with_goal(Goal::Length(whole(0))), "length has to be between 0 and 1"),
+        (with_goal(Goal::Length(whole(1))), "length has to be between 0 and 1"),
+        (with_goal(Goal::Length(fraction(5, 4))), "length has to be between 0 and 1"),
+        (with_goal(Goal::Length(forged(2, 4))), "lowest terms"),
         (Puzzle::with_defaults(vec![glass(whole(0))]), "more than zero"),
         (Puzzle { rules, ..empty.clone() }, "lowest terms"),
     ] {
@@ -116,6 +120,19 @@ fn a_long_letter_may_answer_a_goal_at_every_step() {
     let letter = Letter { steps: flips(100_000), answers: answers.collect() };
     let Verdict::Solved(_, tally) = judge(&puzzle, &letter).unwrap() else { panic!("unsolved") };
     assert_eq!(tally, Tally { time: whole(10_000), flips: 100_001, ..Tally::default() });
+}
+
+#[test]
+fn a_long_letter_may_measure_a_candle_at_every_step() {
+    let candle = Prop::Candle(Candle { duration: whole(100_000), burn: Burn::Even(vec![]) });
+    let puzzle = Puzzle {
+        goals: (1..100_000).map(|at| Goal::Length(fraction(100_000 - at, 100_000))).collect(),
+        ..Puzzle::with_defaults(vec![glass(whole(1)), candle])
+    };
+    let answers = (1..100_000).map(|at| Answer::Length(at, 1));
+    let mut letter = Letter { steps: flips(100_000), answers: answers.collect() };
+    letter.steps[0].actions.push(Action::Light(1, End::Bottom));
+    assert!(matches!(judge(&puzzle, &letter).unwrap(), Verdict::Solved(..)));
 }
 
 #[test]
