@@ -31,8 +31,8 @@ type Reading = water(Fraction) | length(Fraction) | unknown_length
 
 // No goal is about a glass. An uneven candle's length is only known while it's whole, or once it's
 // gone.
-fn reading_of(props: [PropState], id: PropId) -> Reading? {
-  match try props.get(id) {
+fn reading_of(prop: PropState) -> Reading? {
+  match prop {
     :glass(_) => none
     :jug(jug) => :water(jug.water)
     :candle(candle) if candle.is_whole() or candle.is_spent() => :length(candle.wax)
@@ -41,7 +41,7 @@ fn reading_of(props: [PropState], id: PropId) -> Reading? {
 }
 
 spec fn reading_after(step: Size, id: PropId, stops: [Stop]) -> Reading? {
-  reading_of((try stops.get(step)).props, id)
+  reading_of(try (try stops.get(step)).props.get(id))
 }
 
 spec fn is_asked(asked: Map<Size, List<PropId>>, step: Size, id: PropId) -> Bool {
@@ -80,14 +80,16 @@ pub fn Readings.note(edit self, time: Fraction, props: [PropState]) {
     for at, id in ids {
       invariant every key: (Size, PropId) {
         @taken.get(key)
-          == if key.0 == step and ids[..at].has(key.1) {
-            reading_of(props, key.1)
+          == if key.0 == step and ids[..at].has(key.1) and props.get(key.1) is some(prop) {
+            reading_of(prop)
           } else {
             (old @taken).get(key)
           }
       }
 
-      if reading_of(props, id) is some(reading) { @taken[(step, id)] = reading }
+      if props.get(id) is some(prop) and reading_of(prop) is some(reading) {
+        @taken[(step, id)] = reading
+      }
     }
   }
 
@@ -118,6 +120,8 @@ fn Readings.measure(self, goal: Goal, answer: Answer) -> Measure {
   claim if asks_about(@asked, answer) {
     meets(answer, goal, @stops)
       == (result == :amount(goal.amount()) and not @is_prepared(goal, answer))
+  } by {
+    if result is :amount(found) { equal_values_are_equal(found, goal.amount()) }
   }
 
   match answer {
