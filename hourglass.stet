@@ -13,8 +13,8 @@ import ./src/puzzle { Letter, Puzzle }
 import ./src/referee { judge_step }
 import ./src/refusal { Guess, Mistake, Reason, Refusal }
 import ./src/replay {
-  begins_with_its_actions, begins_with_its_steps, one_more_action, one_more_turn, replay,
-  replay_actions, replay_step,
+  begins_with_its_actions, begins_with_its_steps, keeps_uneven_candles, one_more_action,
+  one_more_turn, replay, replay_actions, replay_step,
 }
 import ./src/room { Room, goes_by_pour, uses_up }
 import ./src/scenes { Scene, all_find_their_cues, is_true_account }
@@ -150,6 +150,17 @@ export fn judge(puzzle: Puzzle, letter: Letter) -> Verdict {
   claim if result is :missed(misses, _, _) {
     replay(props, steps) is some(run)
       and lists_misses(misses, puzzle.goals.size, puzzle.goals, letter.answers, run.stops)
+  }
+
+  // Nobody solves a puzzle by the length of an uneven candle.
+  claim if result is :solved(_, _) {
+    every index in 0..puzzle.goals.size {
+      if letter.answers.get(index) is some(:length(_, id)) {
+        id < props.size and not props[id].burns_unevenly()
+      }
+    }
+  } by {
+    keeps_uneven_candles(props, steps)
   }
 
   // A puzzle never makes an unsound step acceptable, or changes a timeline.

@@ -124,3 +124,28 @@ pub proof fn begins_with_its_actions(start: Room, actions: [Action], count: Int)
     begins_with_its_actions(start, actions[..actions.size - 1], count)
   }
 }
+
+// The uneven candles at each stop are just those that were given.
+pub proof fn keeps_uneven_candles(props: [Prop], steps: [Step]) {
+  decreases steps.size
+  claim if replay(props, steps) is some(run) {
+    run.room.setup == props and every stop in run.stops {
+      stop.props.size == props.size
+        and every id, prop in stop.props { prop.is_uneven_candle() == props[id].burns_unevenly() }
+    }
+  }
+
+  last = steps.last() else return
+  keeps_uneven_candles(props, steps[..steps.size - 1])
+  if replay(props, steps[..steps.size - 1]) is some(run)
+      and after_cue(run.room, last.cue) is some(room) {
+    keeps_setup(room, last.actions)
+  }
+}
+
+proof fn keeps_setup(start: Room, actions: [Action]) {
+  decreases actions.size
+  claim if replay_actions(start, actions) is some(turn) { turn.room.setup == start.setup }
+
+  if actions.size > 0 { keeps_setup(start, actions[..actions.size - 1]) }
+}
