@@ -111,6 +111,10 @@ A letter has an answer for each goal, in order, and spare answers are ignored.
 |-|-|-|
 | `Time` | two steps | From the first to the second. With `Preparation::Forbidden`, the first has to fall at time 0. |
 | `Water` | a step and a jug | What the jug holds just after that step's actions. |
+| `Length` | a step and a candle | The share of the candle's whole length that's left just after that step's actions. |
+
+A puzzle may mix the three kinds. A goal of length is above 0 and below 1, and only an even candle
+can meet it. An uneven one has no measure while it's partly burned, and the miss says so.
 
 `HouseRules` may forbid draining, laying a glass down or snuffing, set a deadline for every step, and
 limit the flips, the matches and the water from the tap. A limit may be zero, and may be reached
@@ -123,7 +127,8 @@ exactly. NOTES.md says what each action costs.
 | `Solved` | The timeline and the tally. |
 
 A `Tally` has the last step's time, and the flips, matches and tap water that were used. A puzzle that
-makes no sense, such as one with a goal of zero, is a `CallError`, and nothing is judged.
+makes no sense, such as one with a goal of zero or a length of 1, is a `CallError`, and nothing is
+judged.
 
 ## What's proved
 
@@ -153,6 +158,8 @@ makes no sense, such as one with a goal of zero, is a `CallError`, and nothing i
 - **It's solved exactly when** `play` accepts its steps, it keeps every house rule, its tally fits at
   each action, and it meets every goal exactly. If only the goals fail, it's missed, and the goals
   that it lists are just those that aren't met. Otherwise it's refused, at the first step that fails.
+- **No puzzle is solved by the length of an uneven candle.** A goal of length is met just when its
+  answer names an even candle, and the flames have left exactly that share of it after that step.
 - **A puzzle never makes an unsound step acceptable, or changes a timeline.** A letter's timeline is
   the one that `play` gives for its steps, or for those before the one that's refused.
 - **The tally is exactly what the letter used.**
@@ -192,5 +199,5 @@ steps that may name a missing prop or the wrong kind. Random letters and puzzles
 plain judge that's built on the second.
 
 What Rust passes in is checked at run time: a fraction has to be just as `Fraction::new` would make
-it, a size or a goal above zero, a mark on its prop, and a jug not overfull. So is a call of `minus`
-whose answer would be negative.
+it, a size or a goal above zero, a goal of length below 1, a mark on its prop, and a jug not
+overfull. So is a call of `minus` whose answer would be negative.
