@@ -311,6 +311,7 @@ fn all_forecasts(props: [PropState]) -> List<Forecast> {
 
   var forecasts = List<Forecast>()
   for id, prop in props {
+    // The forecasts so far are just those of the earlier props.
     invariant foretells_all(forecasts, props[..id])
 
     forecasts.append(prop.forecasts(id))

@@ -74,6 +74,7 @@ pub proof fn goes_by_grains(a: Fraction, b: Fraction) {
   claim every difference: Fraction {
     if difference.grains() == a.grains() - b.grains() { difference.is_difference(a, b) }
   } by {
+    // A difference is a sum read backward.
     sum_of_grains(a, difference, b)
   }
 }
