@@ -132,6 +132,9 @@ judged.
 
 ## What's proved
 
+A plan that's accepted is proved to be sound. It's only partly proved that a sound plan is never
+refused, by `play` or by `judge`. The rest of that is tested.
+
 `play` always ends, and never panics. For any props and steps, if it returns a timeline:
 
 - **It's whole and true.** It starts at 0, its times only go up, and it ends with the last step. It
@@ -141,9 +144,9 @@ judged.
   waits for the next time that it happens, and is only taken at once if it has just happened and
   isn't coming again. A step on an amount is taken as soon as just that much is left. If that's
   nothing, the prop is empty, and at that time has run out, or been drained or poured from.
-- **An event cues one step at most.** No two steps at the same time wait for the same event, and a
-  wait for nothing to be left counts as one for the prop to run out. The one exception is that the
-  later step may wait for a jug to be empty that has just been drained or poured from.
+- **An event cues one step at most.** No two steps at the same time wait for the same event. `Left`
+  with zero counts as a wait for the prop to run out, though it may be repeated for a jug that has
+  just been drained or poured from. `Now`, `At`, `After` and amounts above zero may be repeated too.
 - **Each action is done at its step's time,** in order, and changes only the props that it names. A
   pour stops where it was told to. If it moves any water, it stops with a jug empty, full or at a
   mark.
@@ -155,9 +158,10 @@ judged.
 
 `judge` always ends, and never panics. For any puzzle and letter:
 
-- **It's solved exactly when** `play` accepts its steps, it keeps every house rule, its tally fits at
-  each action, and it meets every goal exactly. If only the goals fail, it's missed, and the goals
-  that it lists are just those that aren't met. Otherwise it's refused, at the first step that fails.
+- **It's solved exactly when** `play` accepts its steps, it keeps every house rule, it meets every
+  goal exactly, and neither a fill's water nor the running tally overflows. If only the goals fail,
+  it's missed, and the goals that it lists are just those that aren't met. Otherwise it's refused,
+  at the first step that fails.
 - **No puzzle is solved by the length of an uneven candle.** A goal of length is met just when its
   answer names an even candle, and the flames have left exactly that share of it after that step.
 - **A puzzle never makes an unsound step acceptable, or changes a timeline.** A letter's timeline is
@@ -168,13 +172,15 @@ Each sum, difference, product and quotient of fractions is exact and in lowest t
 only if its answer doesn't fit. `is_below` and `==` compare values, and so does comparing two
 fractions' fields in turn, which is how Rust orders them.
 
-These are proved of the parts of `play` that judge a cue and an action:
+This much is proved about accepting a sound plan, for one cue or one action at a time:
 
-- `Now` is never refused, and a cue that's still to come isn't called a guess or a mistake if an
-  event falls on it, unless it goes by an uneven candle's length.
-- A step on an amount that a prop already has is taken at once, with the same exception. If that's
-  nothing, the prop has to have just been drained or poured from, or to have just run out with no
-  step waiting for that yet.
+- The cue `Now` is never refused.
+- A cue that's still to come isn't called a guess or a mistake if an event falls on it, unless it
+  goes by an uneven candle's length, or by a mark that its prop doesn't have.
+- A wait for an amount above zero that a prop already has takes no time, unless it's an uneven
+  candle.
+- A wait for nothing to be left of an empty prop takes no time if it has just been drained or poured
+  from, or if it has just run out and no step has waited for that yet.
 - An action is only called a guess or a mistake if there's no sound way to do it.
 
 "True" and "sound" mean what src/physics.stet, src/effects.stet, src/scenes.stet and
@@ -187,9 +193,12 @@ and src/answers.stet says when it meets a goal. The proofs leave out running out
   the clock or by an event.
 - Which step a refusal by `play` names, its reason and its wording.
 - Which action a refusal by `judge` names, and its reason.
-- The order of the missed goals, what's said of each, and the wording of a verdict.
+- The order of the missed goals, and the measure or reason that's given for each. That includes
+  never giving the length of a partly burned uneven candle.
+- The wording of a verdict, and how a fraction is printed.
 - That a step overflows only if one of the fractions that NOTES.md lists doesn't fit. Those aren't
   all in the timeline, so a plan with huge numbers can be refused though its timeline would fit.
+  REVIEWS.md has one plan that's refused though even those fit.
 - The order of the events in an entry, and that none is listed twice.
 - The Rust crate and its caller, including that the crate's order is that of the fields.
 
