@@ -2,7 +2,7 @@
 
 part src/proofs/steps
 
-import ./src/answers { is_met, lists_misses }
+import ./src/answers { counts_nothing_twice, is_met, lists_misses }
 import ./src/fair_play { counts, earlier_steps_stand, stands }
 import ./src/fraction { Fraction, Overflow }
 import ./src/goals { Readings }
@@ -150,6 +150,12 @@ export fn judge(puzzle: Puzzle, letter: Letter) -> Verdict {
   claim if result is :missed(misses, _, _) {
     replay(props, steps) is some(run)
       and lists_misses(misses, puzzle.goals.size, puzzle.goals, letter.answers, run.stops)
+  }
+
+  // No water or stub of candle is counted twice toward equal goals.
+  claim if result is :solved(_, _) { counts_nothing_twice([], puzzle.goals, letter.answers) }
+  claim if result is :missed(misses, _, _) {
+    counts_nothing_twice(misses, puzzle.goals, letter.answers)
   }
 
   // Nobody solves a puzzle by the length of an uneven candle.

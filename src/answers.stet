@@ -24,6 +24,22 @@ pub spec fn lists_misses(
     }
 }
 
+// Any two equal goals of water or length that aren't missed are met by different props, after the
+// same step. Between two steps, the same water could have been poured from one jug into the other.
+pub spec fn counts_nothing_twice(misses: [Miss], goals: [Goal], answers: [Answer]) -> Bool {
+  every j in 0..goals.size {
+    every i in 0..j {
+      are_counted = every miss in misses { miss.goal != i and miss.goal != j }
+      if are_counted and goals[i] == goals[j] and goals[j] is not :time(_, _) {
+        answers.get(i) is some(:water(step, prop) | :length(step, prop))
+          and answers.get(j) is some(:water(other_step, other) | :length(other_step, other))
+          and step == other_step
+          and prop != other
+      }
+    }
+  }
+}
+
 // Goal number `index` has an answer, which meets it exactly.
 pub spec fn is_met(index: Int, goals: [Goal], answers: [Answer], stops: [Stop]) -> Bool {
   opaque
