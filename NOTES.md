@@ -16,6 +16,7 @@
 10. **A letter is called solved exactly when** its steps are sound, it keeps every house rule, and it meets every goal exactly, unless something overflows.
 11. **A puzzle never makes an unsound step acceptable, or changes a timeline.**
 12. **The tally is exactly what the letter used.**
+13. **No water or stub of candle is counted twice toward equal goals.**
 
 ## Other rules
 - A glass starts upright with its sand at the bottom, and a candle starts unlit. A jug leaks from the start.
@@ -43,6 +44,7 @@
 - A letter's fill is also an overflow if its water, or the total from the tap, doesn't fit. That's so with or without a limit, and comes before the limit.
 - A puzzle that can't be solved, such as one that asks for water with no jug, is judged as usual, and every letter misses it. Only a bad prop, a bad fraction, a goal of zero or a goal of length that isn't below 1 makes no sense, and is turned away.
 - A goal of length is a share of a candle's whole length. Its answer measures the share that's left just after a step's actions, whichever ends it burned from. The candle may still be alight, and needn't have a mark there.
+- Equal goals of water, or of length, ask for that many portions at once. Of their answers that measure the right amount, the first meets its goal. A later one is missed if it names another step, even one at the same time, or else if its prop has already met one of those goals. An answer that's missed sets no step and uses up no prop.
 - Where an answer has several faults, the first of these is given: it's missing, it's of the wrong kind, it names no such step, it names no such jug or candle, its candle is uneven and partly burned, its steps are in the wrong order, or its time is too large to hold. A prop that isn't a jug is no such jug, and one that isn't a candle is no such candle.
 - An answer's steps are in order by their numbers, even if they fall at the same time. Naming one step twice measures 0.
 - Forbidden preparation is reported whenever an answer names two steps in order and the first is after time 0, even if the time between them is wrong or too large to hold.

@@ -116,6 +116,11 @@ A letter has an answer for each goal, in order, and spare answers are ignored.
 A puzzle may mix the three kinds. A goal of length is above 0 and below 1, and only an even candle
 can meet it. An uneven one has no measure while it's partly burned, and the miss says so.
 
+Equal goals of water ask for that many portions at once, and so do equal goals of length. So "share
+8 pints equally" is two goals of water 4, whose answers have to name the same step and different
+jugs. The first answer with the right amount sets the step. Goals of time, and unequal goals, are
+each judged alone, so a puzzle can't demand different amounts at once.
+
 `HouseRules` may forbid draining, laying a glass down or snuffing, set a deadline for every step, and
 limit the flips, the matches and the water from the tap. A limit may be zero, and may be reached
 exactly. NOTES.md says what each action costs.
@@ -123,7 +128,7 @@ exactly. NOTES.md says what each action costs.
 | `Verdict` | It gives |
 |-|-|
 | `Refused` | The first thing that's wrong: the step, the action if one is at fault, and whether it's a guess, a mistake, an overflow or a broken house rule. Also the timeline of the steps before that one. |
-| `Missed` | Each goal that isn't met, with its measure or why it has none, and whether there was forbidden preparation. Also the timeline and the tally. |
+| `Missed` | Each goal that isn't met, with its measure or why it has none that counts, and whether there was forbidden preparation. Also the timeline and the tally. |
 | `Solved` | The timeline and the tally. |
 
 A `Tally` has the last step's time, and the flips, matches and tap water that were used. A puzzle that
@@ -162,8 +167,11 @@ refused, by `play` or by `judge`. The rest of that is tested.
   goal exactly, and neither a fill's water nor the running tally overflows. If only the goals fail,
   it's missed, and the goals that it lists are just those that aren't met. Otherwise it's refused,
   at the first step that fails.
-- **No puzzle is solved by the length of an uneven candle.** A goal of length is met just when its
+- **No puzzle is solved by the length of an uneven candle.** A goal of length is only met when its
   answer names an even candle, and the flames have left exactly that share of it after that step.
+- **Nothing is counted twice toward equal goals** of water or length. Any two that are met name the
+  same step and different props. An answer with the right amount is only missed if an earlier one
+  has met an equal goal at another step, or with the same prop.
 - **A puzzle never makes an unsound step acceptable, or changes a timeline.** A letter's timeline is
   the one that `play` gives for its steps, or for those before the one that's refused.
 - **The tally is exactly what the letter used.**

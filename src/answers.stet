@@ -40,14 +40,30 @@ pub spec fn counts_nothing_twice(misses: [Miss], goals: [Goal], answers: [Answer
   }
 }
 
-// Goal number `index` has an answer, which meets it exactly.
+// Goal number `index` has an answer, which measures it exactly, and doesn't clash with one that has
+// met an equal goal before it.
 pub spec fn is_met(index: Int, goals: [Goal], answers: [Answer], stops: [Stop]) -> Bool {
   opaque
 
-  0 <= index < min(goals.size, answers.size) and meets(answers[index], goals[index], stops)
+  decreases index
+
+  0 <= index < min(goals.size, answers.size)
+    and measures(answers[index], goals[index], stops)
+    and every earlier in 0..index {
+      if goals[earlier] == goals[index] and is_met(earlier, goals, answers, stops) {
+        not clash(answers[earlier], answers[index])
+      }
+    }
 }
 
-pub spec fn meets(answer: Answer, goal: Goal, stops: [Stop]) -> Bool {
+// Both answers name a portion, but not two portions at once.
+pub spec fn clash(first: Answer, later: Answer) -> Bool {
+  first is :water(step, prop) | :length(step, prop)
+    and later is :water(later_step, later_prop) | :length(later_step, later_prop)
+    and (later_step != step or later_prop == prop)
+}
+
+pub spec fn measures(answer: Answer, goal: Goal, stops: [Stop]) -> Bool {
   match goal {
     :time(amount, preparation) => answer is :time(first, second)
       and first <= second < stops.size

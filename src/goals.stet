@@ -1,8 +1,9 @@
 // Measures what each answer names, and compares that with its goal.
 
-import ./answers { is_met, lists_misses, meets }
+import ./answers { clash, is_met, lists_misses, measures }
 import ./fraction { Fraction, equal_values_are_equal, goes_by_grains }
 import ./plan { PropId }
+import ./portions { Portions }
 import ./props { PropState }
 import ./puzzle { Answer, Goal }
 import ./replay { Stop }
@@ -102,11 +103,21 @@ pub fn Readings.misses(self, goals: [Goal], answers: [Answer]) -> List<Miss> {
   proved require @covers(answers)
   claim lists_misses(result, goals.size, goals, answers, @stops)
 
-  var misses = List<Miss>()
+  var misses = List<Miss>(), portions = Portions()
   for index, goal in goals {
     invariant lists_misses(misses, index, goals, answers, @stops)
+    invariant every later_goal: Goal {
+      every later: Answer {
+        portions.would_count(later_goal, later) == every earlier in 0..min(index, answers.size) {
+          if goals[earlier] == later_goal and is_met(earlier, goals, answers, @stops) {
+            not clash(answers[earlier], later)
+          }
+        }
+      }
+    }
 
-    measure = if index < answers.size { @measure(goal, answers[index]) } else { :no_answer }
+    var measure = if index < answers.size { @measure(goal, answers[index]) } else { :no_answer }
+    if measure == :amount(goal.amount()) { measure = portions.count(goal, answers[index]) }
     has_forbidden_preparation = index < answers.size and @is_prepared(goal, answers[index])
     if has_forbidden_preparation or measure != :amount(goal.amount()) {
       misses.push(Miss { goal: index, measure, has_forbidden_preparation })
@@ -118,7 +129,7 @@ pub fn Readings.misses(self, goals: [Goal], answers: [Answer]) -> List<Miss> {
 
 fn Readings.measure(self, goal: Goal, answer: Answer) -> Measure {
   claim if asks_about(@asked, answer) {
-    meets(answer, goal, @stops)
+    measures(answer, goal, @stops)
       == (result == :amount(goal.amount()) and not @is_prepared(goal, answer))
   } by {
     if result is :amount(found) { equal_values_are_equal(found, goal.amount()) }

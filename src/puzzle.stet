@@ -7,7 +7,8 @@ import ./props { Prop }
 
 pub data Puzzle { props: List<Prop>, goals: List<Goal> = [], rules: HouseRules = HouseRules {} }
 
-// An amount that has to be measured exactly.
+// An amount that has to be measured exactly. Equal goals of water, or of length, ask for that many
+// portions at once.
 pub type Goal = time(Positive, Preparation) | water(Positive) | length(Stub)
 
 // What's to be left of a candle, as a share of its whole length.

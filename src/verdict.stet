@@ -35,7 +35,7 @@ pub type HouseRule =
 // A goal that isn't met, counting from 0.
 pub data Miss { goal: Size, measure: Measure, has_forbidden_preparation: Bool }
 
-// What an answer measured, or why it has no measure.
+// What an answer measured, or why it has no measure that counts.
 pub type Measure =
   | amount(Fraction)
   | no_answer
@@ -50,6 +50,10 @@ pub type Measure =
   | backward
   // The time between its steps is too large to hold exactly.
   | overflow
+  // It has the right amount after this step, but an equal goal was met after another.
+  | another_step(Size)
+  // This prop has the right amount, but has already met an equal goal.
+  | already_counted(PropId)
 
 // What a letter used.
 pub data Tally {
@@ -115,6 +119,8 @@ pub Measure is Shown {
       :uneven_candle(prop) => "names prop {prop}, which burns unevenly, so its length isn't known"
       :backward => "names a later step before an earlier one"
       :overflow => "measured a time that's too large to hold exactly"
+      :another_step(step) => "names step {step}, but an equal goal was met at another step"
+      :already_counted(prop) => "names prop {prop}, which is already counted toward an equal goal"
     }
   }
 }

@@ -42,11 +42,13 @@ test rule_text {
 fn measure_text(measure: Measure) -> Text { measure.text() }
 
 test measure_text {
-  :wrong_kind        => "has the wrong kind of answer"
-  :no_such_step(6)   => "names step 6, which the letter doesn't have"
-  :no_such_jug(3)    => "names prop 3, but there's no such jug"
-  :no_such_candle(3) => "names prop 3, but there's no such candle"
-  :uneven_candle(2)  => "names prop 2, which burns unevenly, so its length isn't known"
-  :backward          => "names a later step before an earlier one"
-  :overflow          => "measured a time that's too large to hold exactly"
+  :wrong_kind         => "has the wrong kind of answer"
+  :no_such_step(6)    => "names step 6, which the letter doesn't have"
+  :no_such_jug(3)     => "names prop 3, but there's no such jug"
+  :no_such_candle(3)  => "names prop 3, but there's no such candle"
+  :uneven_candle(2)   => "names prop 2, which burns unevenly, so its length isn't known"
+  :backward           => "names a later step before an earlier one"
+  :overflow           => "measured a time that's too large to hold exactly"
+  :another_step(1)    => "names step 1, but an equal goal was met at another step"
+  :already_counted(2) => "names prop 2, which is already counted toward an equal goal"
 }

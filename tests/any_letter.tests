@@ -47,9 +47,22 @@ fn Dealer.goal(edit self, answer: Answer, model: JudgeModel) -> Goal {
   }
 }
 
+// Returns an answer of the same kind, usually for the same step, and the same prop or its twin.
+fn Dealer.answer_like(edit self, answer: Answer, steps: Int) -> Answer {
+  (:water(at, prop) | :length(at, prop)) = answer else return answer
+  named = if @one_in(3) { @count(steps) } else { at }
+  original = copy @props.get(prop)
+  id = @id_where(other => some(other) == original)
+  if answer is :water(_, _) { :water(named, id) } else { :length(named, id) }
+}
+
 // A step that's refused is dropped once the refusals are compared, so that letters grow long.
 fn compare_with_model(take dealer: Dealer) {
-  for _ in 0..dealer.rng.below(9) { dealer.props.push(dealer.prop()) }
+  for _ in 0..dealer.rng.below(9) {
+    // Twins often hold equal amounts.
+    is_twin = not dealer.props.is_empty() and dealer.one_in(4)
+    dealer.props.push(if is_twin { dealer.pick(dealer.props) } else { dealer.prop() })
+  }
 
   (props, rules) = (copy dealer.props, dealer.rules())
   var model = JudgeModel { room: ExactModel(props), rules }, plan = Plan { props, steps: [] }
@@ -71,8 +84,16 @@ fn compare_with_model(take dealer: Dealer) {
     }
 
     model = trial
-    answers = List.filled_by(dealer.rng.below(6), _ => dealer.answer(steps.size))
+    var answers = List.filled_by(dealer.rng.below(6), _ => dealer.answer(steps.size))
     var goals = answers.map(answer => dealer.goal(answer, model))
+
+    // Some goals are set more than once.
+    while not goals.is_empty() and dealer.one_in(2) {
+      again = dealer.count(goals.size)
+      goals.push(goals[again])
+      answers.push(dealer.answer_like(answers[again], steps.size))
+    }
+
     if dealer.one_in(8) { _ = goals.pop() }
     if dealer.one_in(8) { goals.push(:water(dealer.size())) }
 

@@ -1,8 +1,10 @@
 // Equal goals of water, or of length, ask for that many portions at once.
 
-import ./helpers { jug_of, step, whole }
-import ./letters { Plan, outcome }
+import ./helpers { even_candle, glass_of, jug_of, step, when_out, whole }
+import ./letters { Outcome, Plan, outcome, solved }
+import /src/fraction { Fraction, one }
 import /src/plan { Action, PropId }
+import /src/verdict { Measure, Miss, Tally }
 
 fn pour(from: PropId, into: PropId) -> Action { :pour(from, into, :empty_or_full) }
 
@@ -19,7 +21,66 @@ fn eight_pints(goals: [Int], answers: [(Size, PropId)]) -> Plan {
   }
 }
 
+fn misses_only(goal: Size, measure: Measure, tally: Tally = Tally {}) -> Outcome {
+  :missed([Miss { goal, measure, has_forbidden_preparation: false }], tally)
+}
+
+test "eight pints are shared once two jugs hold 4" {
+  expect outcome(eight_pints([4, 4], [(1, 0), (1, 1)])) == solved(0, 0, 0, 0)
+}
+
 test "eight pints aren't shared while the jugs hold 1, 4 and 3" {
   plan = eight_pints([4, 4], [(0, 1), (0, 1)])
-  expect outcome(Plan { ..plan, steps: plan.steps[..1] }) is :missed([only], _) and only.goal == 1
+  expect outcome(each(plan, Plan { ..plan, steps: plan.steps[..1] }))
+    == misses_only(1, :already_counted(1))
+}
+
+test "a portion at another step is missed for that, whichever jug it's in" {
+  expect outcome(eight_pints([4, 4], [(0, 1), (1, each(0, 1))])) == misses_only(1, :another_step(1))
+}
+
+test "an answer that's missed neither sets the step nor uses up its jug" {
+  expect outcome(eight_pints([4, 4], [(0, 0), (1, 1)])) == misses_only(0, :amount(one))
+  expect outcome(eight_pints([4, 4, 4], [(1, 0), (0, 1), (1, 1)]))
+    == misses_only(1, :another_step(0))
+}
+
+test "a later answer with the wrong amount is missed for that" {
+  expect outcome(eight_pints([4, 4], [(1, 0), (0, 0)])) == misses_only(1, :amount(one))
+}
+
+test "unequal goals are judged alone" {
+  expect outcome(eight_pints([4, 1], [(1, 0), (0, 0)])) == solved(0, 0, 0, 0)
+}
+
+const quarter = Fraction(1, 4)
+
+test "equal lengths take a candle each, but equal times may share an answer" {
+  var plan = Plan {
+    props: [even_candle(12), even_candle(12), glass_of(9)],
+    steps: [step(:now, [:light(0, :top), :light(1, :top), :flip(2)]), when_out(2)],
+    goals: [
+      :length(quarter),
+      :length(quarter),
+      :time(whole(9), :allowed),
+      :time(whole(9), :allowed),
+    ],
+    answers: [:length(1, 0), :length(1, 1), :time(0, 1), :time(0, 1)],
+  }
+
+  expect outcome(plan) == solved(9, 1, 1, 0)
+  plan.answers[1] = :length(1, 0)
+  expect outcome(plan)
+    == misses_only(1, :already_counted(0), Tally { time: whole(9), flips: 1, matches: 1 })
+}
+
+test "a goal of water isn't equal to a goal of length" {
+  plan = Plan {
+    props: [even_candle(12), jug_of(1, water: 1, leak: quarter), glass_of(3), glass_of(9)],
+    steps: [step(:now, [:light(0, :top), :flip(2), :flip(3)]), when_out(2), when_out(3)],
+    goals: [:water(quarter), :length(quarter)],
+    answers: [:water(1, 1), :length(2, 0)],
+  }
+
+  expect outcome(plan) == solved(9, 2, 1, 0)
 }

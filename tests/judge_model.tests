@@ -115,8 +115,11 @@ pub fn JudgeModel.measure(self, answer: Answer) -> Measure {
   :amount(amount.fitted() else return :overflow)
 }
 
+// A jug's water or a candle's stub, which has met a goal.
+data Portion { goal: Goal, at: Size, prop: Size }
+
 pub fn JudgeModel.outcome(self, goals: [Goal], answers: [Answer]) -> Outcome {
-  var misses = List<Miss>()
+  var misses = List<Miss>(), portions = List<Portion>()
   for index, goal in goals {
     var measure = Measure.no_answer, is_late = false
     if answers.get(index) is some(answer) {
@@ -139,6 +142,23 @@ pub fn JudgeModel.outcome(self, goals: [Goal], answers: [Answer]) -> Outcome {
 
     if is_late or not is_exact {
       misses.push(Miss { goal: index, measure, has_forbidden_preparation: is_late })
+    } else if answers[index] is :water(at, prop) | :length(at, prop) {
+      equals = portions.filter(portion => portion.goal == goal)
+      if equals.first() is some(first) and first.at != at {
+        misses.push(Miss {
+          goal: index,
+          measure: :another_step(at),
+          has_forbidden_preparation: false,
+        })
+      } else if equals.any(portion => portion.prop == prop) {
+        misses.push(Miss {
+          goal: index,
+          measure: :already_counted(prop),
+          has_forbidden_preparation: false,
+        })
+      } else {
+        portions.push(Portion { goal, at, prop })
+      }
     }
   }
 

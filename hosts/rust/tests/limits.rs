@@ -110,16 +110,33 @@ fn a_puzzle_that_makes_no_sense_is_rejected() {
 
 #[test]
 fn a_long_letter_may_answer_a_goal_at_every_step() {
-    let jug = Prop::Jug(Jug { water: whole(3), ..Jug::with_defaults(whole(3)) });
-    let goals = [Goal::Time(fraction(1, 10), Preparation::Allowed), Goal::Water(whole(3))];
+    let full = whole(100_000);
+    let jug = Prop::Jug(Jug { capacity: full, water: full, leak: whole(10), marks: vec![] });
+    let tenth = Goal::Time(fraction(1, 10), Preparation::Allowed);
+    let goals = (0..100_000).flat_map(|at| [tenth.clone(), Goal::Water(whole(100_000 - at))]);
     let puzzle = Puzzle {
-        goals: (0..100_000).flat_map(|_| goals.clone()).collect(),
+        goals: goals.collect(),
         ..Puzzle::with_defaults(vec![glass(fraction(1, 10)), jug])
     };
     let answers = (0..100_000).flat_map(|at| [Answer::Time(at, at + 1), Answer::Water(at, 1)]);
     let letter = Letter { steps: flips(100_000), answers: answers.collect() };
     let Verdict::Solved(_, tally) = judge(&puzzle, &letter).unwrap() else { panic!("unsolved") };
     assert_eq!(tally, Tally { time: whole(10_000), flips: 100_001, ..Tally::default() });
+}
+
+#[test]
+fn a_crowded_room_counts_each_jug_once_toward_equal_goals() {
+    let jug = Prop::Jug(Jug { water: whole(3), ..Jug::with_defaults(whole(3)) });
+    let goals = vec![Goal::Water(whole(3)); 100_002];
+    let puzzle = Puzzle { goals, ..Puzzle::with_defaults(vec![jug; 100_000]) };
+    let mut answers: Vec<_> = (0..100_000).map(|id| Answer::Water(0, id)).collect();
+    answers.extend([Answer::Water(1, 7), Answer::Water(0, 7)]);
+    let letter = Letter { steps: vec![Step { cue: Cue::Now, actions: vec![] }; 2], answers };
+    let Verdict::Missed(misses, ..) = judge(&puzzle, &letter).unwrap() else { panic!("no miss") };
+    assert_eq!(
+        misses.into_iter().map(|miss| (miss.goal, miss.measure)).collect::<Vec<_>>(),
+        [(100_000, Measure::AnotherStep(1)), (100_001, Measure::AlreadyCounted(7))]
+    );
 }
 
 #[test]
