@@ -31,7 +31,8 @@ export fn play(props: [Prop], steps: [Step]) -> Timeline fails Refusal {
   claim if succeeds { is_orderly(result.entries) }
 
   // It has every event, at its true time, and nothing else. Each amount in it is right, and a
-  // step that waits for an amount is taken as soon as that much is left.
+  // step that waits for an amount is taken as soon as that much is left. One that waits for a prop
+  // to run out finds it empty, and one that waits for a jug's mark finds the jug at it.
   claim if succeeds {
     any scenes: List<Scene> {
       is_true_account(result.entries, scenes, props)

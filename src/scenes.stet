@@ -4,7 +4,7 @@
 import ./effects { has_effect }
 import ./fraction { Fraction, unit }
 import ./physics { amount_in, is_coming, is_moving, time_passes }
-import ./plan { Action, Cue, Step }
+import ./plan { Action, Cue, Event, Step }
 import ./props { Prop, PropState }
 import ./timeline { Entry, actions_at, awaited_event, time_before }
 
@@ -117,7 +117,7 @@ pub spec fn finds_cue(
 
 // A prop has just the amount that's waited for, even if that's nothing. If the step had to wait and
 // some is left, the prop is still moving, so it can't have had that amount any sooner. An event
-// that was already seen only counts if it isn't coming again.
+// that was already seen only counts if it isn't coming again. Either way, its prop shows it.
 pub spec fn suits(cue: Cue, has_waited: Bool, props: [PropState]) -> Bool {
   if cue is :left(id, amount) {
     if id >= props.size or amount_in(props[id]) != amount.grains() { return false }
@@ -125,7 +125,15 @@ pub spec fn suits(cue: Cue, has_waited: Bool, props: [PropState]) -> Bool {
   }
 
   event = awaited_event(cue) else return true
-  event.prop() < props.size and (has_waited or not is_coming(event, props[event.prop()]))
+  event.prop() < props.size
+    and is_shown(event, props[event.prop()])
+    and (has_waited or not is_coming(event, props[event.prop()]))
+}
+
+// A prop that has run out is empty, and a jug that has reached a mark is at it.
+pub spec fn is_shown(event: Event, prop: PropState) -> Bool {
+  :reaches_mark(_, mark) = event else return amount_in(prop) == 0
+  prop is not :jug(_) or amount_in(prop) == mark.grains()
 }
 
 pub spec fn adds_layouts(scenes: [Scene], later: [Scene]) -> Bool {

@@ -252,9 +252,7 @@ fn ExactModel.time_of(edit self, cue: Cue) -> Ratio? fails Reason {
         action is :drain(jug) | :drain_to(jug, _) | :pour(jug, _, _) and jug == id
       })
 
-      if is_tipped and @column(id).is_empty() { return @time }
-      is_stuck = @column(id).speed().sign() == 0 and not @column(id).is_empty()
-      if is_stuck { none } else { @time_to_see(:runs_out(id)) }
+      if is_tipped and @column(id).is_empty() { @time } else { @time_to_see(:runs_out(id)) }
     }
     :left(id, amount) => {
       column = @column(id)
@@ -292,7 +290,13 @@ fn ExactModel.time_to_see(edit self, event: Event) -> Ratio? fails Reason {
 
   is_used = @taken.has((@time, :on(event)))
     or (event is :runs_out(_) and @taken.has((@time, :left(id, zero))))
-  if @present().events.has(event) and not is_used { @time } else { none }
+  is_undone = match event {
+    :runs_out(_) => not @column(id).is_empty()
+    :reaches_mark(_, mark) => @column(id).prop is :jug(_) and @column(id).head != exact(mark)
+    :flames_meet(_) => false
+  }
+
+  if @present().events.has(event) and not is_used and not is_undone { @time } else { none }
 }
 
 fn ExactModel.glass(self, id: PropId) -> edit Column fails Reason {

@@ -170,10 +170,7 @@ fn Model.wait_for(edit self, cue: Cue) fails Reason {
     :on(event) => @wait_to_see(event)
     :left(id, amount) if amount.numerator == 0 and @is_tipped_out(id) =>
       @used.push((:runs_out(id), @tick))
-    :left(id, amount) if amount.numerator == 0 => {
-      @wait_to_see(:runs_out(id))
-      @wait_until(model => model.things[id].grains == 0)
-    }
+    :left(id, amount) if amount.numerator == 0 => @wait_to_see(:runs_out(id))
     :left(id, _) if @things[id].is_uneven() => fail :guess(:uneven_candle(id))
     :left(id, amount) => @wait_until(model => model.left()[id] == amount)
   }
@@ -187,6 +184,14 @@ fn Model.wait_to_see(edit self, event: Event) fails Reason {
 
   @watch(model => model.sees(event))
   if not @sees(event) or @used.has((event, @tick)) { fail :mistake(:never_comes) }
+
+  is_undone = match event {
+    :runs_out(id) => @things[id].grains > 0
+    :reaches_mark(id, mark) => @things[id].prop is :jug(_) and @left()[id] != mark
+    :flames_meet(_) => false
+  }
+
+  if is_undone { fail :mistake(:never_comes) }
   @used.push((event, @tick))
 }
 
