@@ -12,7 +12,7 @@
 6. **A sound solution is accepted by `play`,** and an unsound one is refused at its first bad step, unless a step overflows.
 7. **Fractions compare by value.** No comparison that compiles gives a wrong answer for two fractions that the library made.
 8. **An event that happens once cues one step at most.**
-9. **A step that waits for nothing to be left is only taken when its prop is empty.**
+9. **A step that waits for a prop to run out, or for nothing to be left of it, is only taken when it's empty.** One that waits for a jug's mark is only taken when the jug is at it.
 10. **A letter is called solved exactly when** its steps are sound, it keeps every house rule, and it meets every goal exactly, unless something overflows.
 11. **A puzzle never makes an unsound step acceptable, or changes a timeline.**
 12. **The tally is exactly what the letter used.**
@@ -25,11 +25,12 @@
 - A cue by the clock or by eye, such as "after three minutes" or "when the jug is half full", stands only at the start or if an event falls at exactly that time. The length of an uneven candle is a guess even then.
 - Nobody compares two props by eye, or adds a mark. Only an end, a brim or a mark that came with the prop can be recognized.
 - Actions take no time, and happen in the order given. Steps at the same time share one entry.
-- A step waits for the next time that its event happens. If it won't happen again but has just happened, the step is taken at once, unless an earlier step at this time has waited for that same event. Otherwise its cue has gone by, and that's a mistake.
+- A step waits for the next time that its event happens. If it won't happen again but has just happened, the step is taken at once, so long as its prop still shows it, and no earlier step at this time has waited for that same event. Otherwise its cue has gone by, and that's a mistake.
+- A prop shows that it has run out while it's empty, and a jug shows its mark while it's at that mark, whatever was done to it in between. No action hides a candle's events. The timeline lists an event even if it's no longer shown.
 - Different events that fall together can cue a step each, in any order. Flames meeting and their candle running out are different events. `Now`, `At`, `After` and amounts above zero don't count as waiting for an event.
 - What the solver does is no event, so a jug that's drained hasn't "run out". No entry lists that as an event, and it doesn't meet the cue `On(RunsOut)`.
 - A step that waits for nothing to be left of a jug is taken at once if the jug is empty, and has been drained or poured from at this time. That holds however often it's asked, and even if the jug was already empty.
-- Any other wait for nothing to be left is a wait for the prop to run out, and if it has just done so, it has to be empty still. Waiting for any other amount that the prop already has takes no time.
+- Any other wait for nothing to be left is a wait for the prop to run out. Waiting for any other amount that the prop already has takes no time.
 - Any wait for nothing to be left uses up the prop's running out. So if a jug leaks dry and is drained at the same time, `On(RunsOut)` and then `Left(jug, 0)` is accepted, but the other order is a mistake.
 - A candle's mark is a share of its whole length, from the top. It's reached once, by the first flame to get there.
 - An action that changes nothing is allowed, such as lighting a lit end or pouring from an empty jug. Lighting a spent candle is a mistake.

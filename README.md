@@ -59,9 +59,10 @@ A step waits for its cue, which is `Now` or `On` an event, and then acts. A cue 
 (`At`, `After`) or an amount (`Left`), which is a guess unless it falls at the start or on an event.
 A pour is a guess unless it stops with a jug empty, full or at a mark.
 
-An event cues one step at most, so a second wait for a glass that wasn't flipped is a mistake.
-Emptying a jug is no event, but `Left` with zero is met at once by a jug that has just been drained
-or poured out.
+An event cues one step at most, so a second wait for a glass that wasn't flipped is a mistake. So is
+a wait for an event that has been undone and isn't coming again, as when a glass that has just run
+out is flipped and laid down. Emptying a jug is no event, but `Left` with zero is met at once by a
+jug that has just been drained or poured out.
 
 A `Timeline` has the time of each step, and an entry for the start and for each time that something
 was seen, with what was done and what was left. A `Refusal` names a step, and says whether it's a
@@ -149,6 +150,8 @@ refused, by `play` or by `judge`. The rest of that is tested.
   waits for the next time that it happens, and is only taken at once if it has just happened and
   isn't coming again. A step on an amount is taken as soon as just that much is left. If that's
   nothing, the prop is empty, and at that time has run out, or been drained or poured from.
+- **A step finds what it waits for.** One that waits for a prop to run out is only taken when it's
+  empty, and one that waits for a jug's mark only when the jug is at it.
 - **An event cues one step at most.** No two steps at the same time wait for the same event. `Left`
   with zero counts as a wait for the prop to run out, though it may be repeated for a jug that has
   just been drained or poured from. `Now`, `At`, `After` and amounts above zero may be repeated too.

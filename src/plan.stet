@@ -21,8 +21,8 @@ pub type Event =
 pub type Cue =
   // At the same time as the step before, or at the start.
   | now
-  // The next time that this happens. If it won't, but it has just happened and no step has waited
-  // for it yet, that's now.
+  // The next time that this happens. If it won't, but it has just happened, its prop still shows
+  // it, and no step has waited for it yet, that's now.
   | on(Event)
   // This long after the start.
   | at(Fraction)

@@ -241,7 +241,8 @@ fn Room.wait_until(self, event: Event) -> Fraction? {
     return next.wait
   }
 
-  if @present().events.has(event) and not @awaited.has(event) { zero } else { none }
+  is_fresh = @present().events.has(event) and not @awaited.has(event)
+  if is_fresh and prop.still_shows(event) { zero } else { none }
 }
 
 fn Room.wait_until_left(self, id: PropId, amount: Fraction) -> Fraction? {
@@ -258,10 +259,7 @@ fn Room.wait_until_left(self, id: PropId, amount: Fraction) -> Fraction? {
   prop = prop_at(@props, id)
   if amount.is_zero() {
     if prop.is_empty() and @poured_from.has(id) { return zero }
-    wait = try @wait_until(:runs_out(id))
-
-    // A glass that has just run out may since have been flipped and laid down.
-    return if wait.is_zero() and not prop.is_empty() { none } else { wait }
+    return @wait_until(:runs_out(id))
   }
 
   left = prop.left() else fail Guess.uneven_candle(id)
