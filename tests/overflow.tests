@@ -1,8 +1,11 @@
 import ./helpers { even_candle, glass_of, refusal_of, step, times, uneven_candle, when_out, whole }
-import /src/fraction { Fraction }
+import ./letters { Plan, outcome }
+import /src/fraction { Fraction, one }
 import /src/glass { Glass }
 import /src/jug { Jug }
+import /src/plan { End }
 import /src/props { Prop }
+import /src/verdict { Tally }
 
 // Each of these fits, but their difference doesn't.
 const small = Fraction(1, 4_000_000_001)
@@ -21,6 +24,21 @@ test "the way from an unlit end to a mark needn't fit" {
     when_out(1),
   ]
   expect times(props, steps) == "0 1/4000000003 2/4000000003"
+}
+
+test "the way from the farther of two flames to a mark needn't fit" {
+  (mark, far, near) = each((small, End.bottom, End.top), (one.minus(small), End.top, End.bottom))
+  props = [even_candle(1, [mark]), :glass(Glass { duration: smaller })]
+  steps = [
+    step(:now, [:light(0, far), :flip(1)]),
+    when_out(1, [:light(0, near), :flip(1)]),
+    when_out(1),
+  ]
+  expect times(props, steps) == "0 1/4000000003 2/4000000003"
+
+  time = smaller.plus(smaller)
+  plan = Plan { props, steps, goals: [:time(time, :forbidden)], answers: [:time(0, 2)] }
+  expect outcome(plan) == :solved(Tally { time, flips: 2, matches: 1 })
 }
 
 test "the wait for a later event has to fit, but only once time has to pass" {
