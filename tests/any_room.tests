@@ -2,11 +2,11 @@
 
 import random { Rng }
 import ./exact_model { ExactModel }
-import ./helpers { refusal_of, step }
+import ./helpers { refusal_of, step, when_out }
 import ./ratio { exact }
 import /hourglass { play }
 import /src/candle { Candle, CandleMark }
-import /src/fraction { Denominator, Fraction, Positive, zero }
+import /src/fraction { Denominator, Fraction, Positive, one, zero }
 import /src/glass { Glass }
 import /src/jug { Jug }
 import /src/plan { Action, Cue, End, Event, PropId, Step, Until }
@@ -116,14 +116,17 @@ fn verdict_of(edit model: ExactModel, next: Step) -> Reason? {
   none
 }
 
-// A step that's refused is dropped once the refusals are compared, so that plans grow long.
 fn compare_with_model(take dealer: Dealer) {
   for _ in 0..dealer.rng.below(13) { dealer.props.push(dealer.prop()) }
+  compare_a_plan(dealer)
+}
 
+// A step that's refused is dropped once the refusals are compared, so that plans grow long.
+fn compare_a_plan(take dealer: Dealer, opening: [Step] = []) {
   props = copy dealer.props
   var model = ExactModel(props), plan = List<Step>(), step_times = List<Fraction>()
-  for _ in 0..30 {
-    next = dealer.step(model)
+  for turn in 0..30 {
+    next = opening.get(turn) else dealer.step(model)
     var trial = copy model
     verdict = verdict_of(edit trial, next)
 
@@ -178,4 +181,27 @@ test "fractions on the edge of overflow agree with the exact model" (seed: u64) 
   var rng = random.new(seed)
   large: List<Denominator> = List.filled_by(2, _ => max(1, Int(rng.next() >> (1 + rng.below(48)))))
   compare_with_model(awkward_room(large + [1, 2, 3], rng))
+}
+
+// In a crowded room, some prop nearly always excuses an overflow. This has just one of each kind,
+// with marks that are close to an end, and its plan begins by burning some of the candle.
+test "a sparse room only overflows if a listed fraction doesn't fit" (seed: u64) {
+  var dealer = Dealer { rng: random.new(seed), sizes: [] }
+  for _ in 0..2 {
+    // The product of two of these doesn't fit.
+    parts = (1 << 32) + dealer.rng.below(1 << 32)
+    dealer.sizes += [Fraction(1, parts), Fraction(3, parts), Fraction(parts - 1, parts)]
+  }
+
+  mark = dealer.pick(dealer.sizes.filter_map(share => CandleMark.of(share)))
+  dealer.props = [
+    :glass(Glass { duration: dealer.size() }),
+    :candle(Candle { duration: one, burn: :even([mark]) }),
+    :jug(Jug { capacity: one, leak: one, marks: [dealer.size()] }),
+  ]
+  opening = [
+    step(:now, [:flip(0), :light(1, dealer.pick(End.all))]),
+    when_out(0, [:light(1, dealer.pick(End.all))]),
+  ]
+  compare_a_plan(dealer, opening)
 }

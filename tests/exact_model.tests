@@ -99,17 +99,9 @@ fn Column.waits(self) -> List<Ratio> {
   waits + [@amount().over(@speed())]
 }
 
-// Returns how far each end that's moving is from each covered mark, and from where it will stop.
+// Returns how far each end moves until each of the column's coming events.
 fn Column.distances(self) -> List<Ratio> {
-  [fall, rise] = @speeds()
-  var distances = List<Ratio>()
-  for mark in @marks().filter(mark => @covers(mark)) {
-    if fall.sign() > 0 { distances.push(@head.minus(@height_of(mark))) }
-    if rise.sign() > 0 { distances.push(@height_of(mark).minus(@foot)) }
-  }
-
-  if fall.sign() > 0 and rise.sign() > 0 { distances.push(@amount().over(exactly(2))) }
-  distances
+  @waits().flat_map(wait => @speeds().map(speed => speed.times(wait)))
 }
 
 // Returns what's left, the sand in the lower bulb, and the wax that has gone from each end.
