@@ -17,6 +17,7 @@
 11. **A puzzle never makes an unsound step acceptable, or changes a timeline.**
 12. **The tally is exactly what the letter used.**
 13. **No water or stub of candle is counted twice toward equal goals.**
+14. **A step overflows only if a fraction that's listed below doesn't fit.**
 
 ## Other rules
 - A glass starts upright with its sand at the bottom, and a candle starts unlit. A jug leaks from the start.

@@ -209,7 +209,6 @@ and src/answers.stet says when it meets a goal. The proofs leave out running out
 - The wording of a verdict, and how a fraction is printed.
 - That a step overflows only if one of the fractions that NOTES.md lists doesn't fit. Those aren't
   all in the timeline, so a plan with huge numbers can be refused though its timeline would fit.
-  REVIEWS.md has one plan that's refused though even those fit.
 - The order of the events in an entry, and that none is listed twice.
 - The Rust crate and its caller, including that the crate's order is that of the fields.
 

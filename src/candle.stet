@@ -2,7 +2,7 @@
 // which is known however it burns. Only on an even candle is that also a share of its length.
 
 import ./forecast { Forecast }
-import ./fraction { Fraction, Positive, one, unit, zero }
+import ./fraction { Fraction, Overflow, Positive, fits, goes_by_grains, one, unit, zero }
 import ./physics {
   candle_burns_for, foretells, from_bottom, from_nearest_flame, from_top, is_due, lasts_for, loses,
 }
@@ -136,10 +136,29 @@ fn CandleState.time_to_reach(self, mark: CandleMark) -> Fraction? {
 
   // The distance from an unlit end isn't worked out, since it could overflow for nothing.
   if not @bottom.is_lit { return @duration.times(mark.minus(@top.burned)) }
-  below = height.minus(@bottom.burned)
-  if not @top.is_lit { return @duration.times(below) }
-  above = mark.minus(@top.burned)
-  @duration.times(if above.is_below(below) { above } else { below })
+  if not @top.is_lit { return @duration.times(height.minus(@bottom.burned)) }
+
+  // Nor need the farther flame's distance fit. The nearer one has at most half the wax to cross.
+  half = @wax.over(Fraction(2, 1))
+  prove 2 * half.grains() == @wax.grains()
+  distance = gap_within(half, @top.burned, mark)
+    else gap_within(half, @bottom.burned, height)
+    else fail Overflow {}
+  prove distance.grains() == from_nearest_flame(self, mark)
+  @duration.times(distance)
+}
+
+// Returns the gap from `low` up to `high`, if it fits and is no more than `limit`.
+fn gap_within(limit: Fraction, low: Fraction, high: Fraction) -> Fraction? {
+  spec grains = high.grains() - low.grains()
+
+  require low.is_below(high)
+  claim (result is not none) == (fits(grains) and grains <= limit.grains())
+  claim if result is some(found) { found.grains() == grains }
+
+  proof goes_by_grains(high, low)
+  gap = high.minus(low) catch _ { return none }
+  if limit.is_below(gap) { none } else { gap }
 }
 
 fn CandleState.time_to_burn(self, wax: Fraction) -> Fraction {
