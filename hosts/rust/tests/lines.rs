@@ -10,9 +10,14 @@ fn whole(numerator: i64) -> Fraction {
 /// Words the timeline of a plan for a jug that starts full, and leaks dry in nine minutes.
 fn lines(steps: Vec<Step>) -> Vec<String> {
     let jug = Jug { capacity: whole(9), water: whole(9), leak: whole(1), marks: vec![] };
-    let puzzle = Puzzle::with_defaults(vec![Prop::Jug(jug)]);
+    lines_for("the jug", Prop::Jug(jug), steps)
+}
+
+/// Words the timeline of a plan for one prop.
+fn lines_for(name: &'static str, prop: Prop, steps: Vec<Step>) -> Vec<String> {
+    let puzzle = Puzzle::with_defaults(vec![prop]);
     let letter = Letter::with_defaults(steps);
-    let mut lines = Item { title: "", names: vec!["the jug"], puzzle, letter }.lines().unwrap();
+    let mut lines = Item { title: "", names: vec![name], puzzle, letter }.lines().unwrap();
     assert!(lines.pop().unwrap().starts_with("Verdict: solved"));
     lines
 }
@@ -39,4 +44,27 @@ fn every_line_says_something_whether_or_not_anything_is_seen_or_done() {
             }
         }
     }
+}
+
+#[test]
+fn a_candles_mark_is_given_from_the_top_whichever_end_burns() {
+    let mark = Fraction::new(1, 5).unwrap();
+    for (end, time) in [(End::Top, 2), (End::Bottom, 8)] {
+        let candle = Prop::Candle(Candle { duration: whole(10), burn: Burn::Even(vec![mark]) });
+        let steps = vec![
+            Step { cue: Cue::Now, actions: vec![Action::Light(0, end)] },
+            Step { cue: Cue::On(Event::ReachesMark(0, mark)), actions: vec![] },
+        ];
+        assert_eq!(
+            lines_for("the candle", candle, steps)[1],
+            format!("At {time}: the candle burns to its mark, 1/5 from the top.")
+        );
+    }
+}
+
+#[test]
+fn a_jugs_mark_is_given_as_what_it_holds() {
+    let jug = Jug { capacity: whole(4), water: whole(4), leak: whole(1), marks: vec![whole(2)] };
+    let wait = Step { cue: Cue::On(Event::ReachesMark(0, whole(2))), actions: vec![] };
+    assert_eq!(lines_for("the jug", Prop::Jug(jug), vec![wait])[1], "At 2: the jug reaches 2.");
 }
