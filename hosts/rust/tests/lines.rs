@@ -68,3 +68,27 @@ fn a_jugs_mark_is_given_as_what_it_holds() {
     let wait = Step { cue: Cue::On(Event::ReachesMark(0, whole(2))), actions: vec![] };
     assert_eq!(lines_for("the jug", Prop::Jug(jug), vec![wait])[1], "At 2: the jug reaches 2.");
 }
+
+#[test]
+fn a_prop_is_only_said_to_reach_an_amount_that_it_has_left() {
+    let marks: Vec<_> = (1..7).map(|sevenths| Fraction::new(sevenths, 7).unwrap()).collect();
+    let candle = Prop::Candle(Candle { duration: whole(10), burn: Burn::Even(marks.clone()) });
+    let jug = Prop::Jug(Jug { capacity: whole(1), water: whole(1), leak: whole(1), marks });
+    let light = |end| Action::Light(0, end);
+    for (prop, actions) in [
+        (Prop::Glass(Glass { duration: whole(1) }), vec![Action::Flip(0)]),
+        (jug, vec![]),
+        (candle.clone(), vec![light(End::Top)]),
+        (candle.clone(), vec![light(End::Bottom)]),
+        (candle, vec![light(End::Top), light(End::Bottom)]),
+    ] {
+        let wait = Step { cue: Cue::On(Event::RunsOut(0)), actions: vec![] };
+        let steps = vec![Step { cue: Cue::Now, actions }, wait];
+        let entries = play(&[prop.clone()], &steps).unwrap().entries;
+        for (line, entry) in lines_for("it", prop, steps).iter().zip(entries) {
+            for (_, amount) in line.split([';', '.']).filter_map(|it| it.split_once(" reaches ")) {
+                assert_eq!(amount, entry.left[0].unwrap().to_string(), "{line}");
+            }
+        }
+    }
+}
