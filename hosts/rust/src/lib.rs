@@ -1,7 +1,7 @@
 //! The columnist's side: names the props, and typesets the library's verdict.
 
 use stet_hourglass::stet::CallError;
-use stet_hourglass::{judge, Action, End, Entry, Event, Letter, Puzzle, Until, Verdict};
+use stet_hourglass::{judge, Action, End, Entry, Event, Letter, Prop, Puzzle, Until, Verdict};
 
 /// A puzzle, and a reader's letter about it.
 pub struct Item {
@@ -39,7 +39,12 @@ impl Item {
         match *event {
             Event::RunsOut(prop) => format!("{} runs out", self.name(prop)),
             Event::FlamesMeet(prop) => format!("the flames meet on {}", self.name(prop)),
-            Event::ReachesMark(prop, mark) => format!("{} reaches {mark}", self.name(prop)),
+            Event::ReachesMark(prop, mark) => match self.puzzle.props[prop] {
+                Prop::Candle(_) => {
+                    format!("{} burns to its mark, {mark} from the top", self.name(prop))
+                }
+                _ => format!("{} reaches {mark}", self.name(prop)),
+            },
         }
     }
 
