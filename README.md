@@ -72,6 +72,17 @@ makes no sense, such as an overfull jug, is an `Error::Call`, and nothing is pla
 Make a fraction with `Fraction::new`, and don't change its fields. Rust's `==`, `<`, `cmp`, `min`,
 `max` and `sort` go exactly by value, and `later.minus(&earlier)` is the time between two steps.
 
+**Never print a fraction with a precision.** The crate prints one as Rust does a string, so a
+precision cuts it short, and `{:.2}` turns 17/2 into `17`. It's safe to print one plainly or with a
+width, as in `{}` or `{:>6}`:
+
+```rust
+let time = stet_hourglass::Fraction::new(17, 2).unwrap();
+assert_eq!(format!("{time}"), "17/2");
+assert_eq!(format!("{time:>6}"), "  17/2");
+assert_eq!(format!("{time:2}"), "17/2");
+```
+
 ## Judging a letter
 
 ```rust
