@@ -1,7 +1,7 @@
 # Notes
 
 ## Open questions
-- **Can an uneven candle meet a goal of length?** I took it that it can't. The ticket speaks of any candle, but the time that an uneven one has burned doesn't say how long it is, and rule 4 comes first. So once it's partly burned, an answer that names it is missed with no measure, and says why. It measures 1 until it has burned at all, and 0 once it's gone, since anyone can see those. The puzzle isn't turned away, and the letter isn't refused.
+None.
 
 ## Rules that must always hold
 1. **Nothing is rounded.** Every time and amount is exact, and one that's too large to hold is refused.
@@ -36,7 +36,7 @@
 - A candle's mark is a share of its whole length, from the top. It's reached once, by the first flame to get there.
 - An action that changes nothing is allowed, such as lighting a lit end or pouring from an empty jug. Lighting a spent candle is a mistake.
 - Flipping a glass that's on its side stands it the other way up.
-- A step, sound or not, may be refused as an overflow though its timeline would fit, but only if one of these doesn't fit: the time of its cue or of the next event; the sand in a bulb, the water in a jug, or the share of a candle that's left or has gone from one end; what a prop loses between two entries; the wait for its cue or for any coming event, and how much sand, water or wax goes until then, in all and for each flame; or what a pour moves, and the space in a jug that it may fill.
+- A step, sound or not, may be refused as an overflow though its timeline would fit, but only if one of these doesn't fit: the time of its cue or of the next event; the sand in a bulb, the water in a jug, or the share of a candle that's left or has gone from one end; what a prop loses between two entries; the wait for its cue or for any coming event, and how much sand, water or wax goes until then, in all and for each flame; or what a pour moves, and the space in a jug that it may fill. That includes an event that the plan never reaches, and the water that an impossible pour would leave.
 - A caller can write over a fraction's fields. The library turns such a fraction away, but Rust's own comparisons may misorder it.
 - Within a letter's step, the cue is judged first, then the deadline, then each action in turn: by `play`'s rules, and then by the house rules. Steps after the last answer are judged too.
 - Every flip counts. Any other action that changes nothing costs nothing, and breaks no house rule.
@@ -46,6 +46,7 @@
 - A letter's fill is also an overflow if its water, or the total from the tap, doesn't fit. That's so with or without a limit, and comes before the limit.
 - A puzzle that can't be solved, such as one that asks for water with no jug, is judged as usual, and every letter misses it. Only a bad prop, a bad fraction, a goal of zero or a goal of length that isn't below 1 makes no sense, and is turned away.
 - A goal of length is a share of a candle's whole length. Its answer measures the share that's left just after a step's actions, whichever ends it burned from. The candle may still be alight, and needn't have a mark there.
+- An uneven candle measures 1 until it has burned at all, and 0 once it's gone. In between, an answer that names it is missed with no measure. Waiting for it to be whole is still a guess.
 - Equal goals of water, or of length, ask for that many portions at once. Of their answers that measure the right amount, the first meets its goal. A later one is missed if it names another step, even one at the same time, or else if its prop has already met one of those goals. An answer that's missed sets no step and uses up no prop.
 - Where an answer has several faults, the first of these is given: it's missing, it's of the wrong kind, it names no such step, it names no such jug or candle, its candle is uneven and partly burned, its steps are in the wrong order, or its time is too large to hold. A prop that isn't a jug is no such jug, and one that isn't a candle is no such candle.
 - An answer's steps are in order by their numbers, even if they fall at the same time. Naming one step twice measures 0.

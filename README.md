@@ -69,6 +69,10 @@ was seen, with what was done and what was left. A `Refusal` names a step, and sa
 `Guess`, a `Mistake` that can't be done at all, or an `Overflow` of a 64-bit fraction. A prop that
 makes no sense, such as an overfull jug, is an `Error::Call`, and nothing is played.
 
+A huge room may be slow. Time grows with the square of the marks on one prop, and of the events at
+one time if each cues a step. So thousands of marks, or tens of thousands of such events, can take
+seconds or minutes.
+
 Make a fraction with `Fraction::new`, and don't change its fields. Rust's `==`, `<`, `cmp`, `min`,
 `max` and `sort` go exactly by value, and `later.minus(&earlier)` is the time between two steps.
 
@@ -217,7 +221,7 @@ and src/answers.stet says when it meets a goal. The proofs leave out running out
 - Which action a refusal by `judge` names, and its reason.
 - The order of the missed goals, and the measure or reason that's given for each. That includes
   never giving the length of a partly burned uneven candle.
-- The wording of a verdict, and how a fraction is printed.
+- The wording of a verdict and of the column, and how a fraction is printed.
 - That a step overflows only if one of the fractions that NOTES.md lists doesn't fit. Those aren't
   all in the timeline, so a plan with huge numbers can be refused though its timeline would fit.
 - The order of the events in an entry, and that none is listed twice.
