@@ -69,9 +69,8 @@ was seen, with what was done and what was left. A `Refusal` names a step, and sa
 `Guess`, a `Mistake` that can't be done at all, or an `Overflow` of a 64-bit fraction. A prop that
 makes no sense, such as an overfull jug, is an `Error::Call`, and nothing is played.
 
-A huge room may be slow. Time grows with the square of the marks on one prop, and of the events at
-one time if each cues a step. So thousands of marks, or tens of thousands of such events, can take
-seconds or minutes.
+A room may be slow if it has thousands of marks on one prop, or thousands of events at one time that
+each cue a step. The time taken grows with the square of their number.
 
 Make a fraction with `Fraction::new`, and don't change its fields. Rust's `==`, `<`, `cmp`, `min`,
 `max` and `sort` go exactly by value, and `later.minus(&earlier)` is the time between two steps.
@@ -188,8 +187,8 @@ refused, by `play` or by `judge`. The rest of that is tested.
 - **No puzzle is solved by the length of an uneven candle.** A goal of length is only met when its
   answer names an even candle, and the flames have left exactly that share of it after that step.
 - **Nothing is counted twice toward equal goals** of water or length. Any two that are met name the
-  same step and different props. An answer with the right amount is only missed if an earlier one
-  has met an equal goal at another step, or with the same prop.
+  same step and different props. An answer that measures the right water or length is only missed
+  if an earlier one has met an equal goal at another step, or with the same prop.
 - **A puzzle never makes an unsound step acceptable, or changes a timeline.** A letter's timeline is
   the one that `play` gives for its steps, or for those before the one that's refused.
 - **The tally is exactly what the letter used.**
