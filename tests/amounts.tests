@@ -68,3 +68,9 @@ test "a glass that's flipped as it runs out has nothing left when it's next empt
   expect refusal_of(props, [start, when_out(0, [:flip(0), :flip(0)]), after])
     == (2, :mistake(:never_comes))
 }
+
+test "all of an unlit candle is a cue at the start, unless it burns unevenly" {
+  steps = [step(:left(0, one))]
+  expect refusal_of([uneven_candle(12)], steps) == (0, :guess(:uneven_candle(0)))
+  expect times([even_candle(12)], steps) == "0"
+}

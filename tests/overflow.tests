@@ -1,10 +1,13 @@
-import ./helpers { even_candle, glass_of, refusal_of, step, times, uneven_candle, when_out, whole }
+import ./helpers {
+  even_candle, glass_of, jug_of, refusal_of, step, times, uneven_candle, when_out, whole,
+}
 import ./letters { Plan, outcome }
 import /src/fraction { Fraction, one }
 import /src/glass { Glass }
 import /src/jug { Jug }
 import /src/plan { End }
 import /src/props { Prop }
+import /src/refusal { Reason }
 import /src/verdict { Tally }
 
 // Each of these fits, but their difference doesn't.
@@ -14,6 +17,15 @@ const smaller = Fraction(1, 4_000_000_003)
 test "a level that never comes is a mistake, however awkward the gap to it" {
   jug = Prop.jug(Jug { capacity: whole(1), water: small })
   expect refusal_of([jug], [step(:left(0, smaller))]) == (0, :mistake(:never_comes))
+}
+
+test "a pour that would spill is an overflow, if the water that it would leave doesn't fit" {
+  (water, amount, reason) = each(
+    (small, smaller, Reason.overflow),
+    (Fraction(1, 3), Fraction(1, 5), Reason.mistake(:out_of_reach)),
+  )
+  props = [:jug(Jug { capacity: one, water }), jug_of(1, water: 1)]
+  expect refusal_of(props, [step(:now, [:pour(0, 1, :moved(amount))])]) == (0, reason)
 }
 
 test "the way from an unlit end to a mark needn't fit" {

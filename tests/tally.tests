@@ -1,6 +1,6 @@
 import ./helpers { glass_of, jug_of, step, uneven_candle, when_out, whole }
 import ./letters {
-  Plan, candle_relay, four_pints, nine_at_once, outcome, solved, topped_up, two_fuses,
+  Plan, candle_relay, four_pints, nine_at_once, outcome, solved, topped_up, two_fuses, verdict_on,
 }
 import /hourglass { play }
 import /src/fraction { Fraction }
@@ -14,6 +14,18 @@ test "every flip counts, even two that undo each other" {
   expect outcome(nine_at_once()) == solved(9, 5, 0, 0)
   steps = [step(:now, [:flip(0), :flip(0)])]
   expect outcome(Plan { props: [glass_of(1)], steps }) == solved(0, 2, 0, 0)
+}
+
+test "a tally groups the digits of its counts, but not of its time" {
+  again = List.filled(999, when_out(0, [:flip(0)]))
+  plan = Plan {
+    props: [glass_of(1)],
+    steps: [step(:now, [:flip(0)])] + again + [when_out(0)],
+    goals: [:time(whole(1000), :allowed)],
+    answers: [:time(0, 1000)],
+  }
+
+  expect verdict_on(plan).text() == "solved (time 1000, 1,000 flips, 0 matches, 0 from the tap)"
 }
 
 test "a candle that's alight gives a light, but not one that has just run out" {

@@ -109,6 +109,19 @@ fn a_puzzle_that_makes_no_sense_is_rejected() {
 }
 
 #[test]
+fn a_limit_or_a_step_number_may_be_2_to_the_56_and_no_more() {
+    let judge_with = |max_flips, answers| {
+        let rules = HouseRules { max_flips, ..HouseRules::default() };
+        judge(&Puzzle { props: vec![], goals: vec![], rules }, &Letter { steps: vec![], answers })
+    };
+    let most = 1 << 56;
+    assert!(matches!(judge_with(Some(most), vec![]), Ok(Verdict::Solved(..))));
+    assert!(matches!(judge_with(None, vec![Answer::Time(0, most)]), Ok(Verdict::Solved(..))));
+    assert!(judge_with(Some(most + 1), vec![]).is_err());
+    assert!(judge_with(None, vec![Answer::Time(0, most + 1)]).is_err());
+}
+
+#[test]
 fn a_long_letter_may_answer_a_goal_at_every_step() {
     let full = whole(100_000);
     let jug = Prop::Jug(Jug { capacity: full, water: full, leak: whole(10), marks: vec![] });

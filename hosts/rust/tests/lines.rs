@@ -92,3 +92,34 @@ fn a_prop_is_only_said_to_reach_an_amount_that_it_has_left() {
         }
     }
 }
+
+#[test]
+fn each_way_to_stop_a_pour_or_pause_a_glass_has_its_words() {
+    let pot = Jug::with_defaults(whole(5));
+    let jug = Jug { marks: (1..=4).map(whole).collect(), ..pot.clone() };
+    let props = vec![Prop::Jug(jug), Prop::Jug(pot), Prop::Glass(Glass { duration: whole(1) })];
+    let actions = vec![
+        Action::FillTo(0, whole(4)),
+        Action::DrainTo(0, whole(3)),
+        Action::Pour(0, 1, Until::SourceAt(whole(2))),
+        Action::Pour(0, 1, Until::TargetAt(whole(2))),
+        Action::Pour(0, 1, Until::Moved(whole(1))),
+        Action::LayDown(2),
+        Action::StandUp(2),
+    ];
+    let item = Item {
+        title: "",
+        names: vec!["the jug", "the pot", "the glass"],
+        puzzle: Puzzle::with_defaults(props),
+        letter: Letter::with_defaults(vec![Step { cue: Cue::Now, actions }]),
+    };
+    assert_eq!(
+        item.lines().unwrap(),
+        [
+            "At 0: fill the jug to 4; drain the jug to 3; pour all but 2 of the jug into the pot; \
+             fill the pot to 2 from the jug; pour 1 from the jug into the pot; \
+             lay the glass down; stand the glass up.",
+            "Verdict: solved (time 0, 0 flips, 0 matches, 4 from the tap).",
+        ]
+    );
+}
