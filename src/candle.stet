@@ -3,10 +3,10 @@
 
 import ./forecast { Forecast }
 import ./fraction { Fraction, Overflow, Positive, fits, goes_by_grains, one, unit, zero }
-import ./physics {
+import ./plan { End, PropId }
+import ./spec/physics {
   candle_burns_for, foretells, from_bottom, from_nearest_flame, from_top, is_due, lasts_for, loses,
 }
-import ./plan { End, PropId }
 
 // A place on a candle, as a share of its whole length, from the top.
 pub type CandleMark = Fraction

@@ -2,8 +2,8 @@
 
 import ./forecast { Forecast }
 import ./fraction { Fraction, Positive, zero }
-import ./physics { foretells, glass_runs_for, lasts_for }
 import ./plan { PropId }
+import ./spec/physics { foretells, glass_runs_for, lasts_for }
 
 // A sandglass, which starts upright with all its sand at the bottom.
 pub data Glass { duration: Positive }

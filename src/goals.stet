@@ -1,12 +1,12 @@
 // Measures what each answer names, and compares that with its goal.
 
-import ./answers { clash, is_met, lists_misses, measures }
 import ./fraction { Fraction, equal_values_are_equal, goes_by_grains }
 import ./plan { PropId }
 import ./portions { Portions }
 import ./props { PropState }
 import ./puzzle { Answer, Goal }
-import ./replay { Stop }
+import ./spec/meeting_goals { clash, is_met, lists_misses, measures }
+import ./spec/replay { Stop }
 import ./timeline { time_before }
 import ./verdict { Measure, Miss }
 

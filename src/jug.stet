@@ -2,8 +2,8 @@
 
 import ./forecast { Forecast }
 import ./fraction { Fraction, Positive, zero }
-import ./physics { foretells, is_due, jug_drips_for, lasts_for, loses }
 import ./plan { PropId }
+import ./spec/physics { foretells, is_due, jug_drips_for, lasts_for, loses }
 
 pub data Jug {
   capacity: Positive,

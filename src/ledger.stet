@@ -2,11 +2,11 @@
 
 part proofs/ledger
 
-import ./fair_play { can_be_counted, counts, has_match, one_more_move }
 import ./fraction { Fraction, Overflow, equal_values_are_equal, fits, goes_by_grains, zero }
 import ./plan { Action, End, PropId }
 import ./props { PropState }
-import ./replay { Move }
+import ./spec/fair_play { can_be_counted, counts, has_match, one_more_move }
+import ./spec/replay { Move }
 import ./verdict { Tally }
 
 // What an action comes to, as far as a puzzle cares.

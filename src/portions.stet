@@ -1,8 +1,8 @@
 // Equal goals of water, or of length, ask for that many portions at once.
 
-import ./answers { clash }
 import ./plan { PropId }
 import ./puzzle { Answer, Goal }
+import ./spec/meeting_goals { clash }
 import ./verdict { Measure }
 
 // What has been counted toward the goals so far. Equal goals share a key.

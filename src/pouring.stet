@@ -1,10 +1,10 @@
 // Moving water. A pour takes no time, and has to stop where the solver can see that it should.
 
-import ./effects { is_pour, stops_in_sight }
 import ./fraction { Fraction, only_one_has_its_value }
 import ./jug { Jug }
 import ./plan { Until }
 import ./refusal { Guess, Mistake }
+import ./spec/effects { is_pour, stops_in_sight }
 
 pub fn fill_to(edit jug: Jug, level: Fraction) {
   claim if succeeds { jug.water == level and stops_in_sight(old jug, level) }

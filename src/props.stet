@@ -1,16 +1,16 @@
 // What all kinds of prop have in common, and which actions suit each kind.
 
 import ./candle { Candle, CandleState }
-import ./effects { has_effect, sand_in, water_in }
 import ./forecast { Forecast }
 import ./fraction { Fraction, zero }
 import ./glass { Glass, GlassState }
 import ./jug { Jug }
-import ./physics { amount_in, foretells, is_moving, lasts_for, loses, runs_for }
 import ./plan { Action, Cue, End, Event, PropId }
 import ./pouring { drain_to, fill_to, pour }
 import ./refusal { Guess, Mistake }
-import ./scenes { starts_as }
+import ./spec/effects { has_effect, sand_in, water_in }
+import ./spec/physics { amount_in, foretells, is_moving, lasts_for, loses, runs_for }
+import ./spec/scenes { starts_as }
 
 // A prop as it is at the start.
 pub type Prop = glass(Glass) | candle(Candle) | jug(Jug)

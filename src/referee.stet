@@ -1,15 +1,17 @@
 // Judges one step of a letter: its cue, then the deadline, then each action in turn.
 
-import ./fair_play {
-  allows_earlier_actions, allows_one_more, are_allowed, are_within_limits, is_banned, is_in_time,
-}
 import ./fraction { Overflow, equal_values_are_equal }
 import ./house_rules { HouseRules }
 import ./ledger { Ledger, deed_is_true, deed_of }
 import ./plan { Action, Cue, Step }
 import ./refusal { Guess, Mistake }
-import ./replay { after_action, after_cue, move_of, one_more_action, replay_actions, replay_step }
 import ./room { Room }
+import ./spec/fair_play {
+  allows_earlier_actions, allows_one_more, are_allowed, are_within_limits, is_banned, is_in_time,
+}
+import ./spec/replay {
+  after_action, after_cue, move_of, one_more_action, replay_actions, replay_step,
+}
 import ./verdict { Fault, Objection }
 
 pub fn judge_step(edit room: Room, edit ledger: Ledger, rules: HouseRules, index: Size, step: Step)

@@ -3,17 +3,17 @@
 
 part proofs/cues
 
-import ./effects { has_effect }
 import ./forecast { Forecast, events_due, shortest_wait }
 import ./fraction { Fraction, Overflow, equal_values_are_equal, only_one_has_its_value, zero }
-import ./physics {
-  Wait, all_last_until_soonest, foretells_all, has_event_after, is_due, is_due_once, is_foretold,
-  is_still_due, lasts_for, runs_for, soonest_come_true, time_passes,
-}
 import ./plan { Action, Cue, Event, PropId }
 import ./props { Prop, PropState, apply, hides_uneven_candles, prop_at, reads_uneven_candle }
 import ./refusal { Guess, Mistake }
-import ./scenes { Scene, adds_layouts, has_effects, is_true_account, suits }
+import ./spec/effects { has_effect }
+import ./spec/physics {
+  Wait, all_last_until_soonest, foretells_all, has_event_after, is_due, is_due_once, is_foretold,
+  is_still_due, lasts_for, runs_for, soonest_come_true, time_passes,
+}
+import ./spec/scenes { Scene, adds_layouts, has_effects, is_true_account, suits }
 import ./timeline {
   Entry, adds_actions, awaited_event, carries_on, falls_on, follows_pour, is_orderly, takes_from,
 }

@@ -2,7 +2,7 @@
 
 part of room
 
-import ../physics { amount_in, happens_when_due, is_reported_truly, keeps_losing, loses }
+import ../spec/physics { amount_in, happens_when_due, is_reported_truly, keeps_losing, loses }
 
 // The cue is still to come, and comes after exactly `wait`.
 spec fn Room.comes_after(self, cue: Cue, wait: Int) -> Bool {

@@ -2,8 +2,8 @@
 
 part of ledger
 
-import ../effects { has_effect, water_in }
-import ../fair_play { is_dark, needs_match, tap_water_of }
+import ../spec/effects { has_effect, water_in }
+import ../spec/fair_play { is_dark, needs_match, tap_water_of }
 
 spec fn is_burning(wick: Wick, props: [PropState]) -> Bool {
   wick.candle < props.size

@@ -3,7 +3,7 @@
 part of hourglass
 
 import /src/plan { Event }
-import /src/scenes { adds_layouts, finds_cue, is_acted_out, suits }
+import /src/spec/scenes { adds_layouts, finds_cue, is_acted_out, suits }
 import /src/timeline {
   actions_at, adds_actions, awaited_event, carries_on, falls_on, is_awaited_at, is_cued_by_pour,
   still_falls_on,

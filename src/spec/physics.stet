@@ -3,14 +3,14 @@
 
 part proofs/physics
 
-import ./candle { CandleState, EndState }
 import ./effects { is_same_jug }
-import ./forecast { Forecast }
-import ./fraction { Fraction, Positive, equal_values_are_equal, unit }
-import ./glass { GlassState }
-import ./jug { Jug }
-import ./plan { Event, PropId }
-import ./props { PropState }
+import ../candle { CandleState, EndState }
+import ../forecast { Forecast }
+import ../fraction { Fraction, Positive, equal_values_are_equal, unit }
+import ../glass { GlassState }
+import ../jug { Jug }
+import ../plan { Event, PropId }
+import ../props { PropState }
 
 // In `elapsed`, the prop goes from `before` to `after` at its own steady rate. No amount is below
 // zero, so that time can't go past the moment when it runs out.

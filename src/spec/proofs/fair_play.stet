@@ -2,8 +2,8 @@
 
 part of fair_play
 
+import ../../room { Room }
 import ../replay { begins_with_its_actions, begins_with_its_steps, replay_actions }
-import ../room { Room }
 
 // How each count follows from the one before.
 pub proof fn one_more_move(moves: [Move], move: Move) {

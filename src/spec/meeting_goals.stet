@@ -1,12 +1,12 @@
 // What it means for an answer to meet its goal. Only claims use this, and it calls none of the code
 // that it judges.
 
-import ./candle { CandleState }
-import ./fraction { Fraction, unit }
-import ./plan { PropId }
-import ./puzzle { Answer, Goal }
 import ./replay { Stop }
-import ./verdict { Miss }
+import ../candle { CandleState }
+import ../fraction { Fraction, unit }
+import ../plan { PropId }
+import ../puzzle { Answer, Goal }
+import ../verdict { Miss }
 
 // The misses are just those of the first `count` goals that aren't met.
 pub spec fn lists_misses(

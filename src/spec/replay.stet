@@ -1,11 +1,11 @@
 // What a room does with a list of steps, when no puzzle is involved. Only claims use this. `play`
 // and `judge` are each proved to follow it, which is how they're known to agree.
 
-import ./fraction { Fraction }
-import ./plan { Action, Cue, Step }
-import ./props { Prop, PropState }
-import ./room { Room }
-import ./timeline { Timeline }
+import ../fraction { Fraction }
+import ../plan { Action, Cue, Step }
+import ../props { Prop, PropState }
+import ../room { Room }
+import ../timeline { Timeline }
 
 // An action, with the props just before it and just after it.
 pub spec data Move {

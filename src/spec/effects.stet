@@ -1,12 +1,12 @@
 // What each action is meant to do. Only claims use this, and it calls none of the code that it
 // judges.
 
-import ./candle { CandleState }
-import ./fraction { Fraction }
-import ./glass { GlassState }
-import ./jug { Jug }
-import ./plan { Action, End, PropId, Until }
-import ./props { PropState }
+import ../candle { CandleState }
+import ../fraction { Fraction }
+import ../glass { GlassState }
+import ../jug { Jug }
+import ../plan { Action, End, PropId, Until }
+import ../props { PropState }
 
 // The action can be done without guessing, and turns `before` into `after`. It leaves alone every
 // prop that it doesn't name.

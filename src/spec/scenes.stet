@@ -2,11 +2,11 @@
 // claim is that there are scenes behind it, which follow from each other by the rules.
 
 import ./effects { has_effect }
-import ./fraction { Fraction, unit }
 import ./physics { amount_in, is_coming, is_moving, time_passes }
-import ./plan { Action, Cue, Event, Step }
-import ./props { Prop, PropState }
-import ./timeline { Entry, actions_at, awaited_event, time_before }
+import ../fraction { Fraction, unit }
+import ../plan { Action, Cue, Event, Step }
+import ../props { Prop, PropState }
+import ../timeline { Entry, actions_at, awaited_event, time_before }
 
 // The props at the time of one entry: as they're found, and then after each of its actions.
 pub spec data Scene { layouts: List<List<PropState>> }

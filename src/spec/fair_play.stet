@@ -4,12 +4,12 @@
 part proofs/fair_play
 
 import ./effects { water_in }
-import ./fraction { Fraction, fits }
-import ./house_rules { HouseRules }
-import ./plan { Step }
-import ./props { Prop, PropState }
 import ./replay { Move, replay }
-import ./verdict { Tally }
+import ../fraction { Fraction, fits }
+import ../house_rules { HouseRules }
+import ../plan { Step }
+import ../props { Prop, PropState }
+import ../verdict { Tally }
 
 // The steps are sound and keep every house rule, and nothing overflows.
 pub spec fn stands(props: [Prop], rules: HouseRules, steps: [Step]) -> Bool {
