@@ -118,12 +118,6 @@ pub spec fn carries_on(entries: [Entry], later: [Entry]) -> Bool {
     }
 }
 
-pub proof fn still_falls_on(cue: Cue, previous: Int, time: Int, entries: [Entry], later: [Entry]) {
-  require carries_on(entries, later), time <= entries[entries.size - 1].time.grains()
-  require falls_on(cue, previous, time, entries)
-  claim falls_on(cue, previous, time, later)
-}
-
 // Returns the actions of those steps that fall at `time`, in order.
 pub spec fn actions_at(time: Int, steps: [Step], step_times: [Fraction]) -> [Action] {
   opaque

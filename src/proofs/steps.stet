@@ -2,11 +2,11 @@
 
 part of hourglass
 
-import /src/plan { Event }
+import /src/plan { Cue, Event }
 import /src/spec/scenes { adds_layouts, finds_cue, is_acted_out, suits }
 import /src/timeline {
-  actions_at, adds_actions, awaited_event, carries_on, falls_on, is_awaited_at, is_cued_by_pour,
-  still_falls_on,
+  Entry, actions_at, adds_actions, awaited_event, carries_on, falls_on, is_awaited_at,
+  is_cued_by_pour,
 }
 
 // What `play` claims, of the steps that have been taken.
@@ -145,14 +145,13 @@ proof fn one_more_wait(steps: [Step], times: [Fraction], step: Step, before: Roo
   prove all_steps[..steps.size] == steps and all_times[..steps.size] == times
 }
 
-proof fn still_finds_cue(
-  cue: plan.Cue,
-  previous: Int,
-  time: Int,
-  done: Int,
-  before: Room,
-  after: Room,
-) {
+proof fn still_falls_on(cue: Cue, previous: Int, time: Int, entries: [Entry], later: [Entry]) {
+  require carries_on(entries, later), time <= entries[entries.size - 1].time.grains()
+  require falls_on(cue, previous, time, entries)
+  claim falls_on(cue, previous, time, later)
+}
+
+proof fn still_finds_cue(cue: Cue, previous: Int, time: Int, done: Int, before: Room, after: Room) {
   require carries_on(before.entries, after.entries), adds_layouts(before.scenes, after.scenes)
   require finds_cue(cue, previous, time, done, before.entries, before.scenes)
   claim finds_cue(cue, previous, time, done, after.entries, after.scenes)
