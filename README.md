@@ -208,9 +208,8 @@ This much is proved about accepting a sound plan, for one cue or one action at a
   from, or if it has just run out and no step has waited for that yet.
 - An action is only called a guess or a mistake if there's no sound way to do it.
 
-"True" and "sound" mean what src/spec/physics.stet, src/spec/effects.stet, src/spec/scenes.stet and
-src/timeline.stet say. src/spec/fair_play.stet says what a letter uses and when it keeps the house rules,
-and src/spec/meeting_goals.stet says when it meets a goal. The proofs leave out running out of memory or time.
+"True" and "sound" mean what the files in src/spec/ say. Those also say what a letter uses, when it
+keeps the house rules and when it meets a goal. The proofs leave out running out of memory or time.
 
 ## What's only tested
 

@@ -6,21 +6,21 @@ import ./src/fraction { Fraction, Overflow }
 import ./src/goals { Readings }
 import ./src/ledger { Ledger }
 import ./src/plan { Step }
-import ./src/props { Prop, hides_uneven_candles, reads_uneven_candle }
+import ./src/props { Prop }
 import ./src/puzzle { Letter, Puzzle }
 import ./src/referee { judge_step }
 import ./src/refusal { Guess, Mistake, Reason, Refusal }
 import ./src/room { Room, goes_by_pour, uses_up }
+import ./src/spec/cues { all_fall_on_cue, all_find_their_cues, reads_uneven_candle, share_no_event }
+import ./src/spec/entries { has_their_actions, hides_uneven_candles, is_orderly, time_before }
 import ./src/spec/fair_play { counts, earlier_steps_stand, stands }
 import ./src/spec/meeting_goals { counts_nothing_twice, is_met, lists_misses }
 import ./src/spec/replay {
   begins_with_its_actions, begins_with_its_steps, keeps_uneven_candles, one_more_action,
   one_more_turn, replay, replay_actions, replay_step,
 }
-import ./src/spec/scenes { Scene, all_find_their_cues, is_true_account }
-import ./src/timeline {
-  Timeline, all_fall_on_cue, has_their_actions, is_orderly, share_no_event, time_before,
-}
+import ./src/spec/scenes { Scene, is_true_account }
+import ./src/timeline { Timeline }
 import ./src/verdict { Verdict }
 
 // Plays the steps in order, and returns all that happens up to the last one. Fails at the first

@@ -5,9 +5,9 @@ import ./plan { PropId }
 import ./portions { Portions }
 import ./props { PropState }
 import ./puzzle { Answer, Goal }
+import ./spec/entries { time_before }
 import ./spec/meeting_goals { clash, is_met, lists_misses, measures }
 import ./spec/replay { Stop }
-import ./timeline { time_before }
 import ./verdict { Measure, Miss }
 
 // What the answers are measured by. A timeline won't do, since steps at one time share an entry.

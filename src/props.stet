@@ -5,7 +5,7 @@ import ./forecast { Forecast }
 import ./fraction { Fraction, zero }
 import ./glass { Glass, GlassState }
 import ./jug { Jug }
-import ./plan { Action, Cue, End, Event, PropId }
+import ./plan { Action, End, Event, PropId }
 import ./pouring { drain_to, fill_to, pour }
 import ./refusal { Guess, Mistake }
 import ./spec/effects { has_effect, sand_in, water_in }
@@ -189,17 +189,3 @@ fn jug_at(props: [PropState], id: PropId) -> edit Jug fails Mistake {
 }
 
 pub spec fn Prop.burns_unevenly(self) -> Bool { self is :candle(candle) and candle.burn is :uneven }
-
-// That a candle is gone altogether can be seen, however it burned.
-pub spec fn reads_uneven_candle(cue: Cue, props: [Prop]) -> Bool {
-  match cue {
-    :on(:reaches_mark(id, _)) => id < props.size and props[id].burns_unevenly()
-    :left(id, length) => id < props.size and props[id].burns_unevenly() and length.numerator > 0
-    else => false
-  }
-}
-
-pub spec fn hides_uneven_candles(left: [Fraction?], props: [Prop]) -> Bool {
-  left.size == props.size
-    and every id, prop in props { (left[id] is none) == prop.burns_unevenly() }
-}

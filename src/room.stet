@@ -6,17 +6,17 @@ part proofs/cues
 import ./forecast { Forecast, events_due, shortest_wait }
 import ./fraction { Fraction, Overflow, equal_values_are_equal, only_one_has_its_value, zero }
 import ./plan { Action, Cue, Event, PropId }
-import ./props { Prop, PropState, apply, hides_uneven_candles, prop_at, reads_uneven_candle }
+import ./props { Prop, PropState, apply, prop_at }
 import ./refusal { Guess, Mistake }
+import ./spec/cues { awaited_event, falls_on, follows_pour, reads_uneven_candle, suits, takes_from }
 import ./spec/effects { has_effect }
+import ./spec/entries { adds_actions, carries_on, hides_uneven_candles, is_orderly }
 import ./spec/physics {
   Wait, all_last_until_soonest, foretells_all, has_event_after, is_due, is_due_once, is_foretold,
   is_still_due, lasts_for, runs_for, soonest_come_true, time_passes,
 }
-import ./spec/scenes { Scene, adds_layouts, has_effects, is_true_account, suits }
-import ./timeline {
-  Entry, adds_actions, awaited_event, carries_on, falls_on, follows_pour, is_orderly, takes_from,
-}
+import ./spec/scenes { Scene, adds_layouts, is_true_account }
+import ./timeline { Entry }
 
 // `setup` is the props as they were given. It and `scenes` are there for the claims to refer to.
 pub type Room {

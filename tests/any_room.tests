@@ -9,7 +9,7 @@ import /src/candle { Candle, CandleMark }
 import /src/fraction { Denominator, Fraction, Positive, one, zero }
 import /src/glass { Glass }
 import /src/jug { Jug }
-import /src/plan { Action, Cue, End, Event, PropId, Step, Until }
+import /src/plan { Action, Cue, End, PropId, Step, Until }
 import /src/props { Prop }
 import /src/refusal { Reason }
 

@@ -2,7 +2,7 @@ import random { Rng }
 import ./helpers { even_candle, glass_of, jug_of, refusal_of, step, uneven_candle, whole }
 import ./model { Model }
 import /hourglass { play }
-import /src/candle { Burn, Candle }
+import /src/candle { Candle }
 import /src/fraction { Denominator, Fraction }
 import /src/glass { Glass }
 import /src/jug { Jug }

@@ -3,11 +3,10 @@
 part of hourglass
 
 import /src/plan { Cue, Event }
-import /src/spec/scenes { adds_layouts, finds_cue, is_acted_out, suits }
-import /src/timeline {
-  Entry, actions_at, adds_actions, awaited_event, carries_on, falls_on, is_awaited_at,
-  is_cued_by_pour,
-}
+import /src/spec/cues { falls_on, finds_cue, is_awaited_at, is_cued_by_pour, suits }
+import /src/spec/entries { actions_at, adds_actions, carries_on }
+import /src/spec/scenes { adds_layouts, is_acted_out }
+import /src/timeline { Entry }
 
 // What `play` claims, of the steps that have been taken.
 spec fn is_played(steps: [Step], step_times: [Fraction], room: Room) -> Bool {
