@@ -10,8 +10,10 @@ import ./src/props { Prop }
 import ./src/puzzle { Letter, Puzzle }
 import ./src/referee { judge_step }
 import ./src/refusal { Guess, Mistake, Reason, Refusal }
-import ./src/room { Room, goes_by_pour, uses_up }
-import ./src/spec/cues { all_fall_on_cue, all_find_their_cues, reads_uneven_candle, share_no_event }
+import ./src/room { Room, arrives_on_cue, uses_up_event }
+import ./src/spec/cues {
+  all_have_cue_times, reads_uneven_candle, scenes_show_all_cues, share_no_event,
+}
 import ./src/spec/entries { has_their_actions, hides_uneven_candles, is_orderly, time_before }
 import ./src/spec/fair_play { counts, earlier_steps_stand, stands }
 import ./src/spec/meeting_goals { counts_nothing_twice, is_met, lists_misses }
@@ -36,7 +38,7 @@ export fn play(props: [Prop], steps: [Step]) -> Timeline fails Refusal {
   claim if succeeds {
     any scenes: List<Scene> {
       is_true_account(result.entries, scenes, props)
-        and all_find_their_cues(steps, result.step_times, result.entries, scenes)
+        and scenes_show_all_cues(steps, result.step_times, result.entries, scenes)
     }
   }
 
@@ -49,7 +51,7 @@ export fn play(props: [Prop], steps: [Step]) -> Timeline fails Refusal {
   }
 
   // Each step falls on its own cue, and the timeline ends with the last one.
-  claim if succeeds { all_fall_on_cue(steps, result.step_times, result.entries) }
+  claim if succeeds { all_have_cue_times(steps, result.step_times, result.entries) }
   claim if succeeds {
     result.entries[result.entries.size - 1].time.grains()
       == time_before(result.step_times, steps.size)

@@ -8,7 +8,10 @@ import ./fraction { Fraction, Overflow, equal_values_are_equal, only_one_has_its
 import ./plan { Action, Cue, Event, PropId }
 import ./props { Prop, PropState, apply, prop_at }
 import ./refusal { Guess, Mistake }
-import ./spec/cues { awaited_event, falls_on, follows_pour, reads_uneven_candle, suits, takes_from }
+import ./spec/cues {
+  awaited_event, is_cue_time, props_show_cue, reads_uneven_candle, takes_from,
+  takes_from_awaited_jug,
+}
 import ./spec/effects { has_effect }
 import ./spec/entries { adds_actions, carries_on, hides_uneven_candles, is_orderly }
 import ./spec/physics {
@@ -48,18 +51,21 @@ pub spec fn Room.is_true(self) -> Bool {
     and @scenes[@scenes.size - 1].last() == @props
 }
 
-// The step was taken at once, for a jug that had just been drained or poured from.
-pub spec fn goes_by_pour(cue: Cue, before: Room, after: Room) -> Bool {
-  after.now().grains() == before.now().grains() and follows_pour(cue, before.present().actions)
+// The room has moved on to the time that the cue gives, or else a pour has cued the step at once.
+pub spec fn arrives_on_cue(cue: Cue, before: Room, after: Room) -> Bool {
+  (previous, time) = (before.now().grains(), after.now().grains())
+  is_cue_time(cue, previous, time, after.entries)
+    or (time == previous and takes_from_awaited_jug(before.present().actions, cue))
 }
 
 // A step at this time has now waited for the cue's event. None had before, unless a pour cued this.
-pub spec fn uses_up(cue: Cue, before: Room, after: Room) -> Bool {
+pub spec fn uses_up_event(cue: Cue, before: Room, after: Room) -> Bool {
   is_at_once = after.now().grains() == before.now().grains()
   every event: Event {
     was_awaited = is_at_once and before.awaited.has(event)
     if awaited_event(cue) == event {
-      after.awaited.has(event) and (not was_awaited or goes_by_pour(cue, before, after))
+      after.awaited.has(event)
+        and (not was_awaited or takes_from_awaited_jug(before.present().actions, cue))
     } else {
       after.awaited.has(event) == was_awaited
     }
@@ -74,7 +80,7 @@ spec fn Room.shows_amount(self, cue: Cue) -> Bool {
     and amount_in(@props[id]) == amount.grains()
     and not reads_uneven_candle(cue, @setup)
     and (amount.numerator > 0
-      or follows_pour(cue, @present().actions)
+      or takes_from_awaited_jug(@present().actions, cue)
       or (@present().events.has(:runs_out(id)) and not @awaited.has(:runs_out(id))))
 }
 
@@ -114,29 +120,33 @@ pub fn Room.act(edit self, action: Action) {
   @scenes = proof_only(@scenes[..max(@scenes.size - 1, 0)] + [scene])
 }
 
+// Lets time pass, from one event to the next, until the cue comes. If that's when nothing can be
+// seen, it's a guess. The claims' comments name the rules in NOTES.md that they're for.
 pub fn Room.wait_for(edit self, cue: Cue) {
-  claim if succeeds { not reads_uneven_candle(cue, @setup) }
+  // The timeline is whole: waiting only adds later entries, which are true and have no actions.
   claim (old @entries).is_prefix_of(@entries)
   claim carries_on(old @entries, @entries) and adds_actions([], old @entries, @entries)
-  claim if succeeds {
-    goes_by_pour(cue, old self, self)
-      or falls_on(cue, (old self).now().grains(), @now().grains(), @entries)
-  }
-
-  claim if succeeds {
-    suits(cue, @now().grains() > (old self).now().grains(), @props)
-  }
-
   claim if succeeds and (old self).is_true() { @is_true() and adds_layouts(old @scenes, @scenes) }
 
-  claim if succeeds { uses_up(cue, old self, self) }
-  claim if cue is :now { succeeds }
+  // Nothing comes from nowhere: a wait that takes no time changes no prop.
   claim if succeeds and @now() == (old self).now() { @props == old @props }
 
-  // A step on an amount that's there to be seen is taken at once.
-  claim if (old self).shows_amount(cue) { succeeds and @now() == (old self).now() }
+  // Nobody acts on a guess: the cue gives the time of the last entry, which is when the step acts.
+  claim if succeeds { arrives_on_cue(cue, old self, self) }
 
+  // An uneven candle's length tells nothing.
+  claim if succeeds { not reads_uneven_candle(cue, @setup) }
+
+  // An event cues one step at most, and only while its prop shows it.
+  claim if succeeds { uses_up_event(cue, old self, self) }
+  claim if succeeds {
+    props_show_cue(cue, @now().grains() > (old self).now().grains(), @props)
+  }
+
+  // A sound plan is accepted: `now` is never refused, and nor is an amount that's there to be seen.
   // A cue that's still to come is never called a guess or a mistake, if an event falls on it.
+  claim if cue is :now { succeeds }
+  claim if (old self).shows_amount(cue) { succeeds and @now() == (old self).now() }
   claim if fails Guess(_) or fails Mistake(_) {
     every wait: Wait {
       not ((old self).comes_after(cue, wait.grains) and has_event_after(wait.grains, old @props))
@@ -155,7 +165,7 @@ pub fn Room.wait_for(edit self, cue: Cue) {
 
     invariant @is_waiting_for(cue, due.grains() - @now().grains())
     invariant if began < @now().grains() and @now().grains() == due.grains() {
-      suits(cue, true, @props)
+      props_show_cue(cue, true, @props)
     }
 
     invariant if awaited_event(cue) is some(event) {
@@ -188,9 +198,9 @@ fn Room.time_of(self, cue: Cue) -> Fraction? {
   }
 
   claim if succeeds and result is some(due) and due.grains() == @now().grains() {
-    suits(cue, false, @props)
+    props_show_cue(cue, false, @props)
       and if awaited_event(cue) is some(event) {
-        not @awaited.has(event) or follows_pour(cue, @present().actions)
+        not @awaited.has(event) or takes_from_awaited_jug(@present().actions, cue)
       }
   }
 

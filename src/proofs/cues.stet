@@ -24,7 +24,7 @@ spec fn Room.is_waiting_for(self, cue: Cue, wait: Int) -> Bool {
     id = event.prop()
     is_seen = id < @props.size
       and if wait == 0 {
-        @present().events.has(event) or follows_pour(cue, @present().actions)
+        @present().events.has(event) or takes_from_awaited_jug(@present().actions, cue)
       } else {
         is_due(event, @props[id], wait)
       }
@@ -46,7 +46,7 @@ proof fn draws_nearer(cue: Cue, earlier: Room, room: Room, due: Int) {
   require time_passes(elapsed, earlier.props, room.props, room.present().events)
 
   claim room.is_waiting_for(cue, due - room.now().grains())
-  claim if elapsed == wait { suits(cue, true, room.props) }
+  claim if elapsed == wait { props_show_cue(cue, true, room.props) }
   claim if awaited_event(cue) is some(event) and elapsed < wait {
     not room.present().events.has(event)
   }

@@ -3,7 +3,10 @@
 part of hourglass
 
 import /src/plan { Cue, Event }
-import /src/spec/cues { falls_on, finds_cue, is_awaited_at, is_cued_by_pour, suits }
+import /src/spec/cues {
+  is_awaited_at, is_cue_time, is_cued_by_pour, props_show_cue, scenes_show_cue,
+  takes_from_awaited_jug,
+}
 import /src/spec/entries { actions_at, adds_actions, carries_on }
 import /src/spec/scenes { adds_layouts, is_acted_out }
 import /src/timeline { Entry }
@@ -17,8 +20,8 @@ spec fn is_played(steps: [Step], step_times: [Fraction], room: Room) -> Bool {
     and time_before(step_times, steps.size) == room.now().grains()
     and (every time in step_times { time.grains() <= room.now().grains() })
     and has_their_actions(room.entries, steps, step_times)
-    and all_fall_on_cue(steps, step_times, room.entries)
-    and all_find_their_cues(steps, step_times, room.entries, room.scenes)
+    and all_have_cue_times(steps, step_times, room.entries)
+    and scenes_show_all_cues(steps, step_times, room.entries, room.scenes)
     and share_no_event(steps, step_times)
     and knows_awaited(steps, step_times, room)
 }
@@ -37,11 +40,10 @@ spec fn is_taken(step: Step, before: Room, after: Room) -> Bool {
   after.is_true()
     and carries_on(before.entries, after.entries)
     and adds_actions(step.actions, before.entries, after.entries)
-    and (goes_by_pour(step.cue, before, after)
-      or falls_on(step.cue, before.now().grains(), after.now().grains(), after.entries))
+    and arrives_on_cue(step.cue, before, after)
     and adds_layouts(before.scenes, after.scenes)
-    and uses_up(step.cue, before, after)
-    and finds_cue(
+    and uses_up_event(step.cue, before, after)
+    and scenes_show_cue(
       step.cue,
       before.now().grains(),
       after.now().grains(),
@@ -60,14 +62,14 @@ proof fn takes_step(step: Step, before: Room, arrived: Room, after: Room) {
 
   require carries_on(arrived.entries, after.entries), after.entries.size == arrived.entries.size
 
-  claim if falls_on(step.cue, previous, time, arrived.entries) {
-    falls_on(step.cue, previous, time, after.entries)
+  claim if is_cue_time(step.cue, previous, time, arrived.entries) {
+    is_cue_time(step.cue, previous, time, after.entries)
   }
 
   claim if arrived.is_true()
       and adds_layouts(arrived.scenes, after.scenes)
-      and suits(step.cue, time > previous, arrived.scenes[last].last()) {
-    finds_cue(step.cue, previous, time, done, after.entries, after.scenes)
+      and props_show_cue(step.cue, time > previous, arrived.scenes[last].last()) {
+    scenes_show_cue(step.cue, previous, time, done, after.entries, after.scenes)
   }
 
   if arrived.is_true() and adds_layouts(arrived.scenes, after.scenes) {
@@ -92,9 +94,9 @@ proof fn one_more_step(steps: [Step], times: [Fraction], step: Step, before: Roo
 
   prove every i, earlier in steps {
     is_cued_by_pour(i, steps, times)
-      or falls_on(earlier.cue, time_before(all_times, i), all_times[i].grains(), after.entries)
+      or is_cue_time(earlier.cue, time_before(all_times, i), all_times[i].grains(), after.entries)
   } by {
-    still_falls_on(
+    is_still_cue_time(
       earlier.cue,
       time_before(times, i),
       times[i].grains(),
@@ -104,7 +106,7 @@ proof fn one_more_step(steps: [Step], times: [Fraction], step: Step, before: Roo
   }
 
   prove every i, earlier in steps {
-    finds_cue(
+    scenes_show_cue(
       earlier.cue,
       time_before(all_times, i),
       all_times[i].grains(),
@@ -114,7 +116,14 @@ proof fn one_more_step(steps: [Step], times: [Fraction], step: Step, before: Roo
     )
   } by {
     done = actions_at(times[i].grains(), steps[..i], times[..i]).size
-    still_finds_cue(earlier.cue, time_before(times, i), times[i].grains(), done, before, after)
+    scenes_still_show_cue(
+      earlier.cue,
+      time_before(times, i),
+      times[i].grains(),
+      done,
+      before,
+      after,
+    )
   }
 }
 
@@ -125,7 +134,9 @@ proof fn same_pours(steps: [Step], times: [Fraction], step: Step, before: Room, 
 
   require is_played(steps, times, before)
 
-  claim is_cued_by_pour(steps.size, all_steps, all_times) == goes_by_pour(step.cue, before, after)
+  claim is_cued_by_pour(steps.size, all_steps, all_times)
+    == (after.now().grains() == before.now().grains()
+      and takes_from_awaited_jug(before.entries[before.entries.size - 1].actions, step.cue))
   claim every i in 0..steps.size {
     is_cued_by_pour(i, all_steps, all_times) == is_cued_by_pour(i, steps, times)
   }
@@ -135,7 +146,7 @@ proof fn same_pours(steps: [Step], times: [Fraction], step: Step, before: Room, 
 
 proof fn one_more_wait(steps: [Step], times: [Fraction], step: Step, before: Room, after: Room) {
   require is_played(steps, times, before), before.now().grains() <= after.now().grains()
-  require uses_up(step.cue, before, after)
+  require uses_up_event(step.cue, before, after)
   claim share_no_event(steps + [step], times + [after.now()])
   claim knows_awaited(steps + [step], times + [after.now()], after)
 
@@ -144,14 +155,21 @@ proof fn one_more_wait(steps: [Step], times: [Fraction], step: Step, before: Roo
   prove all_steps[..steps.size] == steps and all_times[..steps.size] == times
 }
 
-proof fn still_falls_on(cue: Cue, previous: Int, time: Int, entries: [Entry], later: [Entry]) {
+proof fn is_still_cue_time(cue: Cue, previous: Int, time: Int, entries: [Entry], later: [Entry]) {
   require carries_on(entries, later), time <= entries[entries.size - 1].time.grains()
-  require falls_on(cue, previous, time, entries)
-  claim falls_on(cue, previous, time, later)
+  require is_cue_time(cue, previous, time, entries)
+  claim is_cue_time(cue, previous, time, later)
 }
 
-proof fn still_finds_cue(cue: Cue, previous: Int, time: Int, done: Int, before: Room, after: Room) {
+proof fn scenes_still_show_cue(
+  cue: Cue,
+  previous: Int,
+  time: Int,
+  done: Int,
+  before: Room,
+  after: Room,
+) {
   require carries_on(before.entries, after.entries), adds_layouts(before.scenes, after.scenes)
-  require finds_cue(cue, previous, time, done, before.entries, before.scenes)
-  claim finds_cue(cue, previous, time, done, after.entries, after.scenes)
+  require scenes_show_cue(cue, previous, time, done, before.entries, before.scenes)
+  claim scenes_show_cue(cue, previous, time, done, after.entries, after.scenes)
 }
