@@ -5,7 +5,7 @@ import ./forecast { Forecast }
 import ./fraction { Fraction, zero }
 import ./glass { Glass, GlassState }
 import ./jug { Jug }
-import ./plan { Action, End, Event, PropId }
+import ./plan { Action, End, PropId }
 import ./pouring { drain_to, fill_to, pour }
 import ./refusal { Guess, Mistake }
 import ./spec/effects { has_effect, sand_in, water_in }
@@ -45,15 +45,6 @@ pub fn PropState.is_empty(self) -> Bool {
     :glass(glass) => glass.above.is_zero()
     :candle(candle) => candle.is_spent()
     :jug(jug) => jug.water.is_zero()
-  }
-}
-
-// Returns whether an event that has just happened can still be seen, after any actions since.
-// No action moves a candle's ends, so it stays at a mark that it has reached.
-pub fn PropState.still_shows(self, event: Event) -> Bool {
-  match event {
-    :runs_out(_) | :flames_meet(_) => @is_empty()
-    :reaches_mark(_, mark) => if self is :jug(jug) { jug.water == mark } else { true }
   }
 }
 

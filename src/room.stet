@@ -1,10 +1,12 @@
 // The props and their history. The room's only clock is the time of its last entry, and only an
 // event adds an entry, so there's no way to act between events.
 
-part proofs/cues
+part cues, proofs/cues
 
 import ./forecast { Forecast, events_due, shortest_wait }
-import ./fraction { Fraction, Overflow, equal_values_are_equal, only_one_has_its_value, zero }
+import ./fraction {
+  Fraction, Overflow, Positive, equal_values_are_equal, only_one_has_its_value, zero,
+}
 import ./plan { Action, Cue, Event, PropId }
 import ./props { Prop, PropState, apply, prop_at }
 import ./refusal { Guess, Mistake }
@@ -26,9 +28,10 @@ pub type Room {
   pub readonly setup: List<Prop>,
   pub readonly props: List<PropState>,
   pub readonly entries: List<Entry>,
-  // The events that steps have waited for at the present time.
+  // The events that steps have waited for at the present time, which can't cue another.
   pub readonly awaited: Set<Event> = Set(),
-  // The jugs that have been drained or poured from at the present time.
+  // The jugs that have been drained or poured from at the present time. The last entry's actions
+  // tell that too, but searching them at each step would make many steps at one time quadratic.
   poured_from: Set<PropId> = Set(),
   pub readonly scenes: ProofOnly<List<Scene>>,
 }
@@ -190,93 +193,6 @@ pub fn Room.wait_for(edit self, cue: Cue) {
 }
 
 fn Room.present(self) -> read Entry { @entries[@entries.size - 1] }
-
-// Returns when the cue comes, whether or not anyone could tell that it had.
-fn Room.time_of(self, cue: Cue) -> Fraction? {
-  claim if succeeds and result is some(due) {
-    due.grains() >= @now().grains() and @is_waiting_for(cue, due.grains() - @now().grains())
-  }
-
-  claim if succeeds and result is some(due) and due.grains() == @now().grains() {
-    props_show_cue(cue, false, @props)
-      and if awaited_event(cue) is some(event) {
-        not @awaited.has(event) or takes_from_awaited_jug(@present().actions, cue)
-      }
-  }
-
-  claim if not fails Overflow(_) {
-    every wait: Wait {
-      if @comes_after(cue, wait.grains) {
-        succeeds and result is some(due) and due.grains() == @now().grains() + wait.grains
-      }
-    }
-  }
-
-  claim if @shows_amount(cue) { succeeds and result == @now() } by {
-    only_one_has_its_value(@now())
-  }
-
-  match cue {
-    :now => @now()
-    :on(event) => @now().plus(try @wait_until(event))
-    :at(time) => if time.is_below(@now()) { none } else { time }
-    :after(wait) => @now().plus(wait)
-    :left(id, amount) => @now().plus(try @wait_until_left(id, amount))
-  }
-}
-
-fn Room.wait_until(self, event: Event) -> Fraction? {
-  claim if not fails Overflow(_) and event.prop() < @props.size {
-    every wait: Wait {
-      if is_due(event, @props[event.prop()], wait.grains) {
-        succeeds and result is some(found) and found.grains() == wait.grains
-      }
-    }
-  }
-
-  prop = prop_at(@props, event.prop())
-  if event is :reaches_mark(id, mark) {
-    if prop.is_uneven_candle() { fail Guess.uneven_candle(id) }
-    if not prop.has_mark(mark) { fail Guess.no_such_mark(id, mark) }
-  }
-
-  forecasts = prop.forecasts(event.prop())
-  if forecasts.first_where(forecast => forecast.event == event) is some(next) {
-    prove every wait: Wait {
-      if is_due(event, prop, wait.grains) { wait.grains == next.wait.grains() }
-    } by {
-      is_due_once(event, prop, wait.grains, next.wait.grains())
-    }
-
-    return next.wait
-  }
-
-  is_fresh = @present().events.has(event) and not @awaited.has(event)
-  if is_fresh and prop.still_shows(event) { zero } else { none }
-}
-
-fn Room.wait_until_left(self, id: PropId, amount: Fraction) -> Fraction? {
-  claim if succeeds and result is some(wait) { @is_waiting_for(:left(id, amount), wait.grains()) }
-  claim if @shows_amount(:left(id, amount)) { succeeds and result == zero }
-  claim if not fails Overflow(_) {
-    every wait: Wait {
-      if @comes_after(:left(id, amount), wait.grains) {
-        succeeds and result is some(found) and found.grains() == wait.grains
-      }
-    }
-  }
-
-  prop = prop_at(@props, id)
-  if amount.is_zero() {
-    if prop.is_empty() and @poured_from.has(id) { return zero }
-    return @wait_until(:runs_out(id))
-  }
-
-  left = prop.left() else fail Guess.uneven_candle(id)
-  if left.is_below(amount) { return none }
-  proof equal_values_are_equal(left, amount)
-  if left == amount { zero } else { prop.time_until_left(amount) }
-}
 
 // Moves on to the next events, unless that would pass `due`.
 fn Room.advance_toward(edit self, due: Fraction) {
