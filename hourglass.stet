@@ -3,11 +3,12 @@
 part src/proofs/steps
 
 import ./src/fraction { Fraction, Overflow }
-import ./src/goals { Readings }
 import ./src/ledger { Ledger }
+import ./src/misses { find_misses }
 import ./src/plan { Step }
 import ./src/props { Prop }
 import ./src/puzzle { Letter, Puzzle }
+import ./src/readings { Readings }
 import ./src/referee { judge_step }
 import ./src/refusal { Guess, Mistake, Reason, Refusal }
 import ./src/room { Room, arrives_on_cue, uses_up_event }
@@ -192,7 +193,7 @@ export fn judge(puzzle: Puzzle, letter: Letter) -> Verdict {
   var room = Room(puzzle.props), ledger = Ledger(), readings = Readings(letter.answers)
   for index, step in letter.steps {
     invariant stands(props, puzzle.rules, steps[..index]) and ledger.is_at(room.now(), room.props)
-    invariant readings.step_times.size == index and readings.covers(letter.answers)
+    invariant readings.step_times.size == index and readings.covers_all(letter.answers)
     invariant room.now().grains() == time_before(readings.step_times, index)
     invariant replay(props, steps[..index]) is some(run)
       and identical(run.room, room)
@@ -216,7 +217,7 @@ export fn judge(puzzle: Puzzle, letter: Letter) -> Verdict {
   }
 
   prove steps[..steps.size] == steps
-  misses = readings.misses(puzzle.goals, letter.answers)
+  misses = find_misses(puzzle.goals, letter.answers, readings)
 
   // One miss is enough to show that the letter isn't a solution.
   prove if misses.size > 0 {

@@ -23,23 +23,19 @@ pub spec fn Portions.would_count(self, goal: Goal, answer: Answer) -> Bool {
   }
 }
 
-// Counts an answer that measures its goal's amount. Returns that amount, or why it doesn't count.
-pub fn Portions.count(edit self, goal: Goal, answer: Answer) -> Measure {
-  spec is_counted = (old self).would_count(goal, answer)
-
-  claim (result == :amount(goal.amount())) == is_counted
+// Counts an answer that measures its goal's amount. Fails with the reason if it doesn't count.
+pub fn Portions.count(edit self, goal: Goal, answer: Answer) fails Measure {
+  claim succeeds == (old self).would_count(goal, answer)
   claim every later_goal: Goal {
     every later: Answer {
       @would_count(later_goal, later)
         == ((old self).would_count(later_goal, later)
-          and not (is_counted and later_goal == goal and clash(answer, later)))
+          and not (succeeds and later_goal == goal and clash(answer, later)))
     }
   }
 
   if answer is :water(step, prop) | :length(step, prop) {
-    if @steps.get_or_insert(goal, step) != step { return :another_step(step) }
-    if not @counted.add((goal, prop)) { return :already_counted(prop) }
+    if @steps.get_or_insert(goal, step) != step { fail :another_step(step) }
+    if not @counted.add((goal, prop)) { fail :already_counted(prop) }
   }
-
-  :amount(goal.amount())
 }
