@@ -37,9 +37,9 @@ fn Room.time_of(self, cue: Cue) -> Fraction? {
     :on(event) => @now().plus(try @time_until_event(event))
     :at(time) => if time.is_below(@now()) { none } else { time }
     :after(wait) => @now().plus(wait)
-    :left(id, amount) if amount.is_zero() and @is_poured_out(id) => @now()
-    :left(id, amount) if amount.is_zero() => @now().plus(try @time_until_event(:runs_out(id)))
-    :left(id, amount) => @now().plus(try @time_until_left(id, amount))
+    :left(id, amount) if not amount.is_zero() => @now().plus(try @time_until_left(id, amount))
+    :left(id, _) if @is_poured_out(id) => @now()
+    :left(id, _) => @now().plus(try @time_until_event(:runs_out(id)))
   }
 }
 
@@ -95,8 +95,9 @@ fn Room.is_poured_out(self, id: PropId) -> Bool {
   @props.get(id) is some(prop) and prop.is_empty() and @poured_from.has(id)
 }
 
-// Returns how long it is until a prop has just this much left, or none if it never will.
-fn Room.time_until_left(self, id: PropId, amount: Positive) -> Fraction? {
+// Returns how long it is until a prop has just this much left, or none if it never will. It's
+// inline since the call alone costs such a step 3%.
+inline fn Room.time_until_left(self, id: PropId, amount: Positive) -> Fraction? {
   claim if succeeds and result is some(wait) { @is_waiting_for(:left(id, amount), wait.grains()) }
   claim if @shows_amount(:left(id, amount)) { succeeds and result == zero }
   claim if not fails Overflow(_) {

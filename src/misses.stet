@@ -26,32 +26,36 @@ pub fn find_misses(goals: [Goal], answers: [Answer], readings: Readings) -> List
       }
     }
 
-    judge_answer(index, goal, answers, readings, edit portions) catch miss { misses.push(miss) }
+    if judge_answer(index, goal, answers, readings, edit portions) is some(miss) {
+      misses.push(miss)
+    }
   }
 
   misses
 }
 
-// A goal is met if it has an answer, which measures its amount and can be counted toward it.
+// Returns none if the goal is met: it has an answer, which measures its amount and is now counted.
 fn judge_answer(
   index: Size,
   goal: Goal,
   answers: [Answer],
   readings: Readings,
   edit portions: Portions,
-) fails Miss {
+) -> Miss? {
   answer = answers.get(index)
-    else fail Miss { goal: index, measure: :no_answer, has_forbidden_preparation: false }
+    else return Miss { goal: index, measure: :no_answer, has_forbidden_preparation: false }
 
   measure = measure_of(goal, answer, readings)
   has_forbidden_preparation = is_prepared(goal, answer, readings)
   if measure != :amount(goal.amount()) or has_forbidden_preparation {
-    fail Miss { goal: index, measure, has_forbidden_preparation }
+    return Miss { goal: index, measure, has_forbidden_preparation }
   }
 
   portions.count(goal, answer) catch reason {
-    fail Miss { goal: index, measure: reason, has_forbidden_preparation }
+    return Miss { goal: index, measure: reason, has_forbidden_preparation }
   }
+
+  none
 }
 
 fn measure_of(goal: Goal, answer: Answer, readings: Readings) -> Measure {
