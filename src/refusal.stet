@@ -62,11 +62,15 @@ pub Mistake is Shown {
 }
 
 pub Refusal is Shown {
-  fn text(self) -> Text {
-    match @reason {
-      :guess(guess) => "step {@step} relies on guessing: {guess}"
-      :mistake(mistake) => "step {@step} can't be done: {mistake}"
-      :overflow => "step {@step} needs a fraction that's too large to hold exactly"
-    }
+  fn text(self) -> Text { @reason.said_of(@step) }
+}
+
+// Returns a sentence about a step, or about a part of it such as "action 0 of ". It's inline so
+// that an empty part costs nothing.
+pub inline fn Reason.said_of(self, step: Size, part_of: Str = "") -> Text {
+  match self {
+    :guess(guess) => "{part_of}step {step} relies on guessing: {guess}"
+    :mistake(mistake) => "{part_of}step {step} can't be done: {mistake}"
+    :overflow => "{part_of}step {step} needs a fraction that's too large to hold exactly"
   }
 }

@@ -2,7 +2,7 @@
 
 import ./fraction { Fraction, zero }
 import ./plan { PropId }
-import ./refusal { Guess, Mistake }
+import ./refusal { Guess, Mistake, Reason }
 import ./timeline { Timeline }
 
 pub type Verdict =
@@ -76,12 +76,12 @@ pub Verdict is Shown {
 
 pub Objection is Shown {
   fn text(self) -> Text {
-    place = if @action is some(at) { "action {at} of step {@step}" } else { "step {@step}" }
+    part_of = if @action is some(at) { "action {at} of " } else { "" }
     match @fault {
-      :guess(guess) => "{place} relies on guessing: {guess}"
-      :mistake(mistake) => "{place} can't be done: {mistake}"
-      :overflow => "{place} needs a fraction that's too large to hold exactly"
-      :house_rule(rule) => "{place} breaks a house rule: {rule}"
+      :guess(guess) => Reason.guess(guess).said_of(@step, part_of)
+      :mistake(mistake) => Reason.mistake(mistake).said_of(@step, part_of)
+      :overflow => Reason.overflow.said_of(@step, part_of)
+      :house_rule(rule) => "{part_of}step {@step} breaks a house rule: {rule}"
     }
   }
 }
