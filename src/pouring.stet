@@ -31,10 +31,7 @@ pub fn pour(edit source: Jug, edit target: Jug, until: Until) {
     }
   }
 
-  claim if succeeds {
-    stops_in_sight(old source, source.water) or stops_in_sight(old target, target.water)
-  }
-
+  // It stops where it was told to, at a level in sight. It's only a guess or a mistake if it can't.
   claim if succeeds { is_pour(until, old source, source, old target, target) }
   claim if fails Guess(_) or fails Mistake(_) {
     every emptier: Jug {

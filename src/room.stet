@@ -196,7 +196,6 @@ fn Room.present(self) -> read Entry { @entries[@entries.size - 1] }
 
 // Moves on to the next events, unless that would pass `due`.
 fn Room.advance_toward(edit self, due: Fraction) {
-  claim (old @entries).is_prefix_of(@entries)
   claim if succeeds { @entries == old @entries + [@present()] } else { @entries == old @entries }
   claim if succeeds { @present().actions.size == 0 and @awaited.is_empty() }
   claim if succeeds { (old self).now().grains() < @now().grains() <= due.grains() }
