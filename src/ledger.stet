@@ -2,7 +2,7 @@
 
 part proofs/ledger
 
-import ./fraction { Fraction, Overflow, equal_values_are_equal, fits, goes_by_grains, zero }
+import ./fraction { Fraction, Overflow, equal_values_are_equal, goes_by_grains, zero }
 import ./plan { Action, End, PropId }
 import ./props { PropState }
 import ./spec/fair_play { can_be_counted, counts, has_match, one_more_move }
@@ -106,9 +106,9 @@ pub fn Ledger.charge(edit self, deed: Deed, move: ProofOnly<Move>) fails Overflo
     }
   }
 
+  // `can_be_counted` needs a fraction that holds the move's tap water. For any deed but a fill,
+  // that's zero, which the prover doesn't try unless it's named.
   prove zero.grains() == 0
-  prove fits(tap_water_of(move))
-  prove fits(@tally.tap_water.grains())
   @moves = proof_only(@moves + [move])
 }
 
