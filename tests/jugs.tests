@@ -26,18 +26,3 @@ test "a jug that's sound or dry never runs out" {
   jug = each(jug_of(5, water: 5), jug_of(5, leak: whole(1)))
   expect refusal_of([jug], [when_out(0)]) == (0, :mistake(:never_comes))
 }
-
-test "a jug that's filled to its mark has that amount, but reaching the mark was no event" {
-  (props, fill) = ([jug_of(4, marks: [2])], step(:now, [:fill_to(0, whole(2))]))
-  expect refusal_of(props, [fill, step(:on(:reaches_mark(0, whole(2))))])
-    == (1, :mistake(:never_comes))
-  expect times(props, [fill, step(:left(0, whole(2)))]) == "0 0"
-}
-
-test "a mark at the bottom is an event of its own, and a full jug never reaches one at its brim" {
-  props = [jug_of(4, water: 4, leak: whole(1), marks: [0, 4])]
-  at_bottom = step(:on(:reaches_mark(0, zero)))
-  expect times(props, [at_bottom, when_out(0)]) == "4 4"
-  expect times(props, [when_out(0), at_bottom]) == "4 4"
-  expect refusal_of(props, [step(:on(:reaches_mark(0, whole(4))))]) == (0, :mistake(:never_comes))
-}

@@ -72,3 +72,10 @@ test "two flames take their wax together, so what one alone would leave needn't 
   ]
   expect times(props, steps) == "0 5 8 6400000000000000031/800000000000000002"
 }
+
+test "a time that's too large is refused" {
+  longest = [glass_of(Int.max_value())]
+  steps = [step(:now, [:flip(0)]), when_out(0, [:flip(0)]), when_out(0)]
+  expect times(longest, steps[..2]) == "0 {Int.max_value()}"
+  expect refusal_of(longest, steps) == (2, :overflow)
+}
