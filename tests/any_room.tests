@@ -1,22 +1,16 @@
 // Random plans in random rooms: any number of props, of any kinds, in any order.
 
 import random
+import ./comparison { Comparison }
 import ./dealer { Dealer, awkward_room, small_room }
 import ./exact_model { ExactModel }
-import ./helpers { refusal_of, step, when_out }
+import ./helpers { step, when_out }
 import ./ratio { exact }
-import /hourglass { play }
 import /src/candle { Candle, CandleMark }
 import /src/fraction { Denominator, Fraction, one }
 import /src/glass { Glass }
 import /src/jug { Jug }
 import /src/plan { End, Step }
-import /src/refusal { Reason }
-
-fn verdict_of(edit model: ExactModel, next: Step) -> Reason? {
-  model.take_step(next) catch reason { return reason }
-  none
-}
 
 // Deals up to twelve props, and a plan for them.
 fn compare_in_any_room(take dealer: Dealer) {
@@ -24,33 +18,11 @@ fn compare_in_any_room(take dealer: Dealer) {
   compare_a_plan(dealer)
 }
 
-// A step that's refused is dropped once the refusals are compared, so that plans grow long.
 fn compare_a_plan(take dealer: Dealer, opening: [Step] = []) {
-  props = copy dealer.props
-  var model = ExactModel(props), plan = List<Step>(), step_times = List<Fraction>()
+  var comparison = Comparison { props: dealer.props, model: ExactModel(dealer.props) }
   for turn in 0..30 {
-    next = opening.get(turn) else dealer.step(model)
-    var trial = copy model
-    verdict = verdict_of(edit trial, next)
-
-    // An overflow is only right if the model has met a fraction that doesn't fit.
-    if trial.may_overflow and refusal_of(props, plan + [next]) == (plan.size, :overflow) {
-      continue
-    }
-
-    if verdict is some(reason) {
-      // Whatever comes after a bad step, it's the one that's reported.
-      expect refusal_of(props, plan + [next, step(dealer.blind_cue())]) == (plan.size, reason)
-      continue
-    }
-
-    model = trial
-    plan.push(next)
-    step_times.push(model.present().time)
-
-    timeline = play(props, plan)
-    expect timeline.entries == model.entries
-    expect timeline.step_times == step_times
+    next = opening.get(turn) else dealer.step(comparison.model)
+    comparison.try_step(next, later: [step(dealer.blind_cue())])
   }
 }
 

@@ -111,7 +111,7 @@ pub fn Model.new(props: [Prop]) -> Model {
   model
 }
 
-pub fn Model.time(self) -> Fraction { Fraction(@tick, ticks_per_minute) }
+fn Model.time(self) -> Fraction { Fraction(@tick, ticks_per_minute) }
 
 pub fn Model.take_step(edit self, step: Step) fails Reason {
   @wait_for(step.cue)

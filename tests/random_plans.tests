@@ -1,5 +1,8 @@
+// Random plans in a room of seven props, whose sizes the model can count in ticks.
+
 import random { Rng }
-import ./helpers { even_candle, glass_of, jug_of, refusal_of, step, uneven_candle, whole }
+import ./comparison { Comparison }
+import ./helpers { even_candle, glass_of, jug_of, step, uneven_candle, whole }
 import ./model { Model }
 import /hourglass { play }
 import /src/candle { Candle }
@@ -56,28 +59,13 @@ fn random_action(edit rng: Rng) -> Action {
   }
 }
 
-// A step that's refused is dropped once the refusals are compared, so that plans grow long.
 test "every verdict and timeline agrees with the model" (seed: u64) {
   var rng = random.new(seed)
   props = random_props(edit rng)
-  var model = Model(props), plan = List<Step>(), step_times = List<Fraction>()
+  var comparison = Comparison { props, model: Model(props) }
   for _ in 0..50 {
     cue = random_cue(edit rng)
-    next = step(cue, List.filled_by(rng.below(5), _ => random_action(edit rng)))
-
-    var trial = copy model
-    trial.take_step(next) catch reason {
-      expect refusal_of(props, plan + [next]) == (plan.size, reason)
-      continue
-    }
-
-    model = trial
-    plan.push(next)
-    step_times.push(model.time())
-
-    timeline = play(props, plan)
-    expect timeline.entries == model.entries
-    expect timeline.step_times == step_times
+    comparison.try_step(step(cue, List.filled_by(rng.below(5), _ => random_action(edit rng))))
   }
 }
 
