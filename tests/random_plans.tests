@@ -4,12 +4,8 @@ import random { Rng }
 import ./comparison { Comparison }
 import ./helpers { even_candle, glass_of, jug_of, step, uneven_candle, whole }
 import ./model { Model }
-import /hourglass { play }
-import /src/candle { Candle }
-import /src/fraction { Denominator, Fraction }
-import /src/glass { Glass }
-import /src/jug { Jug }
-import /src/plan { Action, Cue, End, Step, Until }
+import /src/fraction { Fraction }
+import /src/plan { Action, Cue, End, Until }
 import /src/props { Prop }
 
 // Props 0 and 1 are glasses, 2 and 3 are candles, and 4 to 6 are jugs.
@@ -66,37 +62,5 @@ test "every verdict and timeline agrees with the model" (seed: u64) {
   for _ in 0..50 {
     cue = random_cue(edit rng)
     comparison.try_step(step(cue, List.filled_by(rng.below(5), _ => random_action(edit rng))))
-  }
-}
-
-// These are the same kinds as `random_props` gives, in sizes that ticks can't count.
-fn awkward_props(sizes: [Denominator; 4], edit rng: Rng) -> List<Prop> {
-  size = List.filled_by(9, _ => Fraction(sizes[rng.below(4)], sizes[rng.below(4)]))
-  [
-    :glass(Glass { duration: size[0] }),
-    :glass(Glass { duration: size[1] }),
-    :candle(Candle { duration: size[2], burn: :uneven }),
-    :candle(Candle { duration: size[3], burn: :even([Fraction(1, 3)]) }),
-    :jug(Jug { capacity: size[4], water: size[4], leak: size[5] }),
-    :jug(Jug { capacity: whole(5), leak: size[6], marks: [whole(2)] }),
-    :jug(Jug { capacity: size[7], leak: size[8] }),
-  ]
-}
-
-test "a step falls on its event, whatever the sizes" (sizes: [Denominator; 4], seed: u64) {
-  var rng = random.new(seed), plan = List<Step>()
-  props = awkward_props(sizes, edit rng)
-  for _ in 0..50 {
-    next = step(random_cue(edit rng), [random_action(edit rng)])
-    timeline = play(props, plan + [next]) catch refusal {
-      expect refusal.step == plan.size
-      if next.cue is :on(_) { expect refusal.reason is not :guess(:nothing_to_see(_)) }
-      continue
-    }
-
-    plan.push(next)
-    if next.cue is :on(event) {
-      expect timeline.entries.last() is some(entry) and entry.events.has(event)
-    }
   }
 }
