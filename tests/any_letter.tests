@@ -5,7 +5,7 @@ import ./dealer { Dealer, awkward_room, small_room }
 import ./exact_model { ExactModel }
 import ./helpers { refusal_of, step }
 import ./judge_model { JudgeModel }
-import ./letters { Plan, outcome }
+import ./letters { Attempt, outcome }
 import /src/fraction { Denominator }
 
 // A step that's refused is dropped once the refusals are compared, so that letters grow long.
@@ -17,20 +17,21 @@ fn compare_a_letter(take dealer: Dealer) {
   }
 
   (props, rules) = (copy dealer.props, dealer.rules())
-  var model = JudgeModel { room: ExactModel(props), rules }, plan = Plan { props, steps: [] }
+  var model = JudgeModel { room: ExactModel(props), rules }, attempt = Attempt { props, steps: [] }
   for _ in 0..40 {
     next = dealer.step(model.room)
-    steps = plan.steps + [next]
+    steps = attempt.steps + [next]
 
     // Which steps may overflow in `play` is tested elsewhere.
-    if refusal_of(props, steps) == (plan.steps.size, :overflow) {
-      expect outcome(Plan { ..plan, steps }, rules) is :refused(at, _, _) and at == plan.steps.size
+    if refusal_of(props, steps) == (attempt.steps.size, :overflow) {
+      expect outcome(Attempt { ..attempt, steps }, rules) is :refused(at, _, _)
+        and at == attempt.steps.size
       continue
     }
 
     var trial = copy model
     trial.take_step(next) catch objection {
-      expect outcome(Plan { ..plan, steps: steps + [step(:now, [:flip(99)])] }, rules)
+      expect outcome(Attempt { ..attempt, steps: steps + [step(:now, [:flip(99)])] }, rules)
         == :refused(objection.step, objection.action, objection.fault)
       continue
     }
@@ -49,8 +50,8 @@ fn compare_a_letter(take dealer: Dealer) {
     if dealer.one_in(8) { _ = goals.pop() }
     if dealer.one_in(8) { goals.push(:water(dealer.size())) }
 
-    plan = Plan { props, steps, goals, answers }
-    expect outcome(plan, rules) == model.outcome(goals, answers)
+    attempt = Attempt { props, steps, goals, answers }
+    expect outcome(attempt, rules) == model.outcome(goals, answers)
   }
 }
 

@@ -11,7 +11,7 @@ import /src/refusal { Reason }
 import /src/timeline { Entry }
 
 pub trait PlaysSteps {
-  attempt(edit self, step: Step) fails Reason
+  play_step(edit self, step: Step) fails Reason
   history(self) -> List<Entry>
 
   // Whether the last step needed a fraction that doesn't fit.
@@ -19,7 +19,7 @@ pub trait PlaysSteps {
 }
 
 pub Model is PlaysSteps {
-  fn attempt(edit self, step: Step) fails Reason { @take_step(step) }
+  fn play_step(edit self, step: Step) fails Reason { @take_step(step) }
 
   fn history(self) -> List<Entry> { @entries }
 
@@ -27,7 +27,7 @@ pub Model is PlaysSteps {
 }
 
 pub ExactModel is PlaysSteps {
-  fn attempt(edit self, step: Step) fails Reason { @take_step(step) }
+  fn play_step(edit self, step: Step) fails Reason { @take_step(step) }
 
   fn history(self) -> List<Entry> { @entries }
 
@@ -64,6 +64,6 @@ pub fn Comparison.try_step(edit self, next: Step, later: [Step] = []) {
 }
 
 fn refusal_by(edit model: any PlaysSteps, next: Step) -> Reason? {
-  model.attempt(next) catch reason { return reason }
+  model.play_step(next) catch reason { return reason }
   none
 }

@@ -3,7 +3,7 @@
 import ./helpers {
   even_candle, glass_of, jug_of, refusal_of, step, times, uneven_candle, when_out, whole,
 }
-import ./letters { Plan, outcome }
+import ./letters { Attempt, outcome }
 import ./rooms { flip_all, glasses, mixed_room, start_all }
 import /hourglass { play }
 import /src/fraction { Fraction, one, zero }
@@ -113,7 +113,7 @@ test "a glass that ran out, but now lies full on its side, cues no wait for it t
   steps = [flip_all, step(first, [:flip(0), :lay_down(0)]), step(each(waits_for_glass))]
   expect play(glasses, steps[..2]).entries[1].left[0] == whole(4)
   expect refusal_of(glasses, steps) == (2, :mistake(:never_comes))
-  expect outcome(Plan { props: glasses, steps }) == :refused(2, none, :mistake(:never_comes))
+  expect outcome(Attempt { props: glasses, steps }) == :refused(2, none, :mistake(:never_comes))
 }
 
 const twins = [glass_of(4), glass_of(4)]

@@ -8,15 +8,16 @@ import /src/props { Prop }
 import /src/puzzle { Answer, Goal, Letter, Puzzle }
 import /src/verdict { Fault, Miss, Tally, Verdict }
 
-pub data Plan {
+// A puzzle and a letter about it. The house rules are given apart, since many tests vary them.
+pub data Attempt {
   props: List<Prop>,
   steps: List<Step>,
   goals: List<Goal> = [],
   answers: List<Answer> = [],
 }
 
-pub fn nine_at_once() -> Plan {
-  Plan {
+pub fn nine_at_once() -> Attempt {
+  Attempt {
     props: [glass_of(4), glass_of(7)],
     steps: [
       step(:now, [:flip(0), :flip(1)]),
@@ -30,8 +31,8 @@ pub fn nine_at_once() -> Plan {
   }
 }
 
-pub fn two_fuses() -> Plan {
-  Plan {
+pub fn two_fuses() -> Attempt {
+  Attempt {
     props: [uneven_candle(60), uneven_candle(60)],
     steps: [
       step(:now, [:light(0, :top), :light(0, :bottom), :light(1, :top)]),
@@ -43,8 +44,8 @@ pub fn two_fuses() -> Plan {
   }
 }
 
-pub fn candle_relay() -> Plan {
-  Plan {
+pub fn candle_relay() -> Attempt {
+  Attempt {
     props: [uneven_candle(12), uneven_candle(12), glass_of(4)],
     steps: [
       step(:now, [:light(0, :top), :flip(2)]),
@@ -54,9 +55,9 @@ pub fn candle_relay() -> Plan {
   }
 }
 
-pub fn four_pints() -> Plan {
+pub fn four_pints() -> Attempt {
   pour = Action.pour(1, 0, :empty_or_full)
-  Plan {
+  Attempt {
     props: [jug_of(3), jug_of(5)],
     steps: [step(:now, [:fill(1), pour, :drain(0), pour, :fill(1), pour]), step(:now, [:drain(1)])],
     goals: [:water(whole(4))],
@@ -64,8 +65,8 @@ pub fn four_pints() -> Plan {
   }
 }
 
-pub fn topped_up() -> Plan {
-  Plan {
+pub fn topped_up() -> Attempt {
+  Attempt {
     props: [jug_of(5, water: 5, leak: whole(1)), glass_of(2)],
     steps: [step(:now, [:fill(0), :flip(1)]), when_out(1, [:fill(0)]), when_out(0, [:drain(0)])],
     goals: [:time(whole(7), :allowed)],
@@ -73,27 +74,27 @@ pub fn topped_up() -> Plan {
   }
 }
 
-pub fn verdict_on(plan: Plan, rules: HouseRules = HouseRules {}) -> Verdict {
-  Plan { props, steps, goals, answers } = plan
+pub fn verdict_on(attempt: Attempt, rules: HouseRules = HouseRules {}) -> Verdict {
+  Attempt { props, steps, goals, answers } = attempt
   judge(Puzzle { props, goals, rules }, Letter { steps, answers })
 }
 
 // What a verdict says, apart from its timeline.
 pub type Outcome = refused(Size, Size?, Fault) | missed(List<Miss>, Tally) | solved(Tally)
 
-// Judges the plan, and checks that the timeline is the one that `play` gives.
-pub fn outcome(plan: Plan, rules: HouseRules = HouseRules {}) -> Outcome {
-  match verdict_on(plan, rules) {
+// Judges the attempt, and checks that the timeline is the one that `play` gives.
+pub fn outcome(attempt: Attempt, rules: HouseRules = HouseRules {}) -> Outcome {
+  match verdict_on(attempt, rules) {
     :refused(objection, timeline) => {
-      expect timeline == play(plan.props, plan.steps[..objection.step])
+      expect timeline == play(attempt.props, attempt.steps[..objection.step])
       :refused(objection.step, objection.action, objection.fault)
     }
     :missed(misses, timeline, tally) => {
-      expect timeline == play(plan.props, plan.steps)
+      expect timeline == play(attempt.props, attempt.steps)
       :missed(misses, tally)
     }
     :solved(timeline, tally) => {
-      expect timeline == play(plan.props, plan.steps)
+      expect timeline == play(attempt.props, attempt.steps)
       :solved(tally)
     }
   }

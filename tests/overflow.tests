@@ -1,7 +1,7 @@
 import ./helpers {
   even_candle, glass_of, jug_of, refusal_of, step, times, uneven_candle, when_out, whole,
 }
-import ./letters { Plan, outcome }
+import ./letters { Attempt, outcome }
 import /src/fraction { Fraction, one }
 import /src/glass { Glass }
 import /src/jug { Jug }
@@ -49,8 +49,8 @@ test "the way from the farther of two flames to a mark needn't fit" {
   expect times(props, steps) == "0 1/4000000003 2/4000000003"
 
   time = smaller.plus(smaller)
-  plan = Plan { props, steps, goals: [:time(time, :forbidden)], answers: [:time(0, 2)] }
-  expect outcome(plan) == :solved(Tally { time, flips: 2, matches: 1 })
+  attempt = Attempt { props, steps, goals: [:time(time, :forbidden)], answers: [:time(0, 2)] }
+  expect outcome(attempt) == :solved(Tally { time, flips: 2, matches: 1 })
 }
 
 test "the wait for a later event has to fit, but only once time has to pass" {
