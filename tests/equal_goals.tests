@@ -1,10 +1,10 @@
 // Equal goals of water, or of length, ask for that many portions at once.
 
 import ./helpers { even_candle, glass_of, jug_of, step, when_out, whole }
-import ./letters { Attempt, Outcome, outcome, solved }
+import ./letters { Attempt, miss, outcome, solved }
 import /src/fraction { Fraction, one }
 import /src/plan { Action, PropId }
-import /src/verdict { Measure, Miss, Tally }
+import /src/verdict { Tally }
 
 fn pour(from: PropId, into: PropId) -> Action { :pour(from, into, :empty_or_full) }
 
@@ -21,10 +21,6 @@ fn eight_pints(goals: [Int], answers: [(Size, PropId)]) -> Attempt {
   }
 }
 
-fn misses_only(goal: Size, measure: Measure, tally: Tally = Tally {}) -> Outcome {
-  :missed([Miss { goal, measure, has_forbidden_preparation: false }], tally)
-}
-
 test "eight pints are shared once two jugs hold 4" {
   expect outcome(eight_pints([4, 4], [(1, 0), (1, 1)])) == solved(0, 0, 0, 0)
 }
@@ -32,21 +28,24 @@ test "eight pints are shared once two jugs hold 4" {
 test "eight pints aren't shared while the jugs hold 1, 4 and 3" {
   attempt = eight_pints([4, 4], [(0, 1), (0, 1)])
   expect outcome(each(attempt, Attempt { ..attempt, steps: attempt.steps[..1] }))
-    == misses_only(1, :already_counted(1))
+    == :missed([miss(1, :already_counted(1))], Tally {})
 }
 
 test "a portion at another step is missed for that, whichever jug it's in" {
-  expect outcome(eight_pints([4, 4], [(0, 1), (1, each(0, 1))])) == misses_only(1, :another_step(1))
+  expect outcome(eight_pints([4, 4], [(0, 1), (1, each(0, 1))]))
+    == :missed([miss(1, :another_step(1))], Tally {})
 }
 
 test "an answer that's missed neither sets the step nor uses up its jug" {
-  expect outcome(eight_pints([4, 4], [(0, 0), (1, 1)])) == misses_only(0, :amount(one))
+  expect outcome(eight_pints([4, 4], [(0, 0), (1, 1)]))
+    == :missed([miss(0, :amount(one))], Tally {})
   expect outcome(eight_pints([4, 4, 4], [(1, 0), (0, 1), (1, 1)]))
-    == misses_only(1, :another_step(0))
+    == :missed([miss(1, :another_step(0))], Tally {})
 }
 
 test "a later answer with the wrong amount is missed for that" {
-  expect outcome(eight_pints([4, 4], [(1, 0), (0, 0)])) == misses_only(1, :amount(one))
+  expect outcome(eight_pints([4, 4], [(1, 0), (0, 0)]))
+    == :missed([miss(1, :amount(one))], Tally {})
 }
 
 test "unequal goals are judged alone" {
@@ -71,7 +70,7 @@ test "equal lengths take a candle each, but equal times may share an answer" {
   expect outcome(attempt) == solved(9, 1, 1, 0)
   attempt.answers[1] = :length(1, 0)
   expect outcome(attempt)
-    == misses_only(1, :already_counted(0), Tally { time: whole(9), flips: 1, matches: 1 })
+    == :missed([miss(1, :already_counted(0))], Tally { time: whole(9), flips: 1, matches: 1 })
 }
 
 test "a goal of water isn't equal to a goal of length" {

@@ -1,5 +1,5 @@
 import ./helpers { even_candle, glass_of, jug_of, step, uneven_candle, when_out, whole }
-import ./letters { Attempt, four_pints, nine_at_once, outcome, solved, two_fuses }
+import ./letters { Attempt, four_pints, miss, nine_at_once, outcome, solved, two_fuses }
 import /hourglass { play }
 import /src/fraction { Fraction, one, zero }
 import /src/glass { Glass }
@@ -10,10 +10,6 @@ import /src/verdict { Measure, Miss, Tally }
 fn misses_of(attempt: Attempt) -> List<Miss> {
   :missed(misses, _) = outcome(attempt) else panic("it wasn't missed")
   misses
-}
-
-fn miss(goal: Size, measure: Measure, is_prepared: Bool = false) -> Miss {
-  Miss { goal, measure, has_forbidden_preparation: is_prepared }
 }
 
 test "twelve minutes aren't nine, but still have a tally" {

@@ -3,7 +3,7 @@
 
 import ./exact_model { ExactModel, Look }
 import ./helpers { step }
-import ./letters { Outcome }
+import ./letters { Outcome, miss }
 import ./ratio { Ratio, exact, exactly }
 import /src/fraction { Fraction, zero }
 import /src/house_rules { HouseRules }
@@ -141,21 +141,13 @@ pub fn JudgeModel.outcome(self, goals: [Goal], answers: [Answer]) -> Outcome {
     }
 
     if is_late or not is_exact {
-      misses.push(Miss { goal: index, measure, has_forbidden_preparation: is_late })
+      misses.push(miss(index, measure, is_prepared: is_late))
     } else if answers[index] is :water(at, prop) | :length(at, prop) {
       equals = portions.filter(portion => portion.goal == goal)
       if equals.first() is some(first) and first.at != at {
-        misses.push(Miss {
-          goal: index,
-          measure: :another_step(at),
-          has_forbidden_preparation: false,
-        })
+        misses.push(miss(index, :another_step(at)))
       } else if equals.any(portion => portion.prop == prop) {
-        misses.push(Miss {
-          goal: index,
-          measure: :already_counted(prop),
-          has_forbidden_preparation: false,
-        })
+        misses.push(miss(index, :already_counted(prop)))
       } else {
         portions.push(Portion { goal, at, prop })
       }

@@ -6,7 +6,7 @@ import /src/house_rules { HouseRules }
 import /src/plan { Action, Step }
 import /src/props { Prop }
 import /src/puzzle { Answer, Goal, Letter, Puzzle }
-import /src/verdict { Fault, Miss, Tally, Verdict }
+import /src/verdict { Fault, Measure, Miss, Tally, Verdict }
 
 // A puzzle and a letter about it. The house rules are given apart, since many tests vary them.
 pub data Attempt {
@@ -102,4 +102,8 @@ pub fn outcome(attempt: Attempt, rules: HouseRules = HouseRules {}) -> Outcome {
 
 pub fn solved(time: Int, flips: Size, matches: Size, tap_water: Int) -> Outcome {
   :solved(Tally { time: whole(time), flips, matches, tap_water: whole(tap_water) })
+}
+
+pub fn miss(goal: Size, measure: Measure, is_prepared: Bool = false) -> Miss {
+  Miss { goal, measure, has_forbidden_preparation: is_prepared }
 }
