@@ -1,29 +1,19 @@
 //! What a Rust program gets for bad, extreme and large input.
 
+mod common;
+
+use common::*;
 use stet_hourglass::stet::Error;
 use stet_hourglass::*;
-
-fn fraction(numerator: i64, denominator: i64) -> Fraction {
-    Fraction::new(numerator, denominator).unwrap()
-}
 
 /// Writes over the parts of 1/2, which is a way round `Fraction::new`.
 fn forged(numerator: i64, denominator: i64) -> Fraction {
     Fraction { numerator, denominator, ..fraction(1, 2) }
 }
 
-fn whole(number: i64) -> Fraction {
-    fraction(number, 1)
-}
-
-fn glass(duration: Fraction) -> Prop {
-    Prop::Glass(Glass { duration })
-}
-
 /// Flips glass 0 at the start, and again each time that it runs out.
 fn flips(times: usize) -> Vec<Step> {
-    let again = Step { cue: Cue::On(Event::RunsOut(0)), actions: vec![Action::Flip(0)] };
-    let mut steps = vec![again; times + 1];
+    let mut steps = vec![when_out(0, &[Action::Flip(0)]); times + 1];
     steps[0].cue = Cue::Now;
     steps
 }
@@ -72,9 +62,9 @@ fn a_long_plan_does_not_drift() {
 #[test]
 fn a_long_plan_may_stay_at_one_time() {
     let jug = Prop::Jug(Jug::with_defaults(whole(3)));
-    let mut steps = vec![Step { cue: Cue::Now, actions: vec![Action::Fill(1)] }; 100_000];
-    steps.push(Step { cue: Cue::Now, actions: vec![Action::Drain(0)] });
-    steps.extend(vec![Step { cue: Cue::Left(0, whole(0)), actions: vec![] }; 100_000]);
+    let mut steps = vec![now(&[Action::Fill(1)]); 100_000];
+    steps.push(now(&[Action::Drain(0)]));
+    steps.extend(vec![step(Cue::Left(0, whole(0)), &[]); 100_000]);
     assert_eq!(play(&[jug.clone(), jug], &steps).unwrap().entries.len(), 1);
 }
 
@@ -82,8 +72,7 @@ fn a_long_plan_may_stay_at_one_time() {
 fn a_crowded_room_reports_each_tie_together() {
     let marks = (1..100).map(whole).collect();
     let jug = Jug { capacity: whole(100), water: whole(100), leak: fraction(3, 7), marks };
-    let wait = Step { cue: Cue::On(Event::RunsOut(0)), actions: vec![] };
-    let entries = play(&vec![Prop::Jug(jug); 1000], &[wait]).unwrap().entries;
+    let entries = play(&vec![Prop::Jug(jug); 1000], &[when_out(0, &[])]).unwrap().entries;
     assert_eq!(entries.len(), 101);
     assert!(entries[1..].iter().all(|entry| entry.events.len() == 1000));
 }
@@ -144,7 +133,7 @@ fn a_crowded_room_counts_each_jug_once_toward_equal_goals() {
     let puzzle = Puzzle { goals, ..Puzzle::with_defaults(vec![jug; 100_000]) };
     let mut answers: Vec<_> = (0..100_000).map(|id| Answer::Water(0, id)).collect();
     answers.extend([Answer::Water(1, 7), Answer::Water(0, 7)]);
-    let letter = Letter { steps: vec![Step { cue: Cue::Now, actions: vec![] }; 2], answers };
+    let letter = Letter { steps: vec![now(&[]); 2], answers };
     let Verdict::Missed(misses, ..) = judge(&puzzle, &letter).unwrap() else { panic!("no miss") };
     assert_eq!(
         misses.into_iter().map(|miss| (miss.goal, miss.measure)).collect::<Vec<_>>(),
@@ -170,13 +159,10 @@ fn a_crowded_room_may_take_many_lights_from_its_last_candle() {
     let candle = Prop::Candle(Candle { duration: whole(2), burn: Burn::Uneven });
     let mut props = vec![glass(whole(1))];
     props.extend(vec![candle; 100_000]);
-    let start = vec![Action::Flip(0), Action::Light(100_000, End::Top)];
+    let start = [Action::Flip(0), Action::Light(100_000, End::Top)];
     let lights =
         (1..100_000).flat_map(|id| [Action::Light(id, End::Top), Action::Snuff(id, End::Top)]);
-    let steps = vec![
-        Step { cue: Cue::Now, actions: start },
-        Step { cue: Cue::On(Event::RunsOut(0)), actions: lights.collect() },
-    ];
+    let steps = vec![now(&start), when_out(0, &lights.collect::<Vec<_>>())];
     let verdict = judge(&Puzzle::with_defaults(props), &Letter::with_defaults(steps)).unwrap();
     assert!(matches!(verdict, Verdict::Solved(_, Tally { matches: 1, .. })));
 }

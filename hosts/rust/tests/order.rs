@@ -1,13 +1,12 @@
 //! Rust's own comparisons put fractions in order of value.
 
+mod common;
+
+use common::*;
 use std::cmp::Ordering;
 use stet_hourglass::*;
 
 const M: i64 = i64::MAX;
-
-fn fraction(numerator: i64, denominator: i64) -> Fraction {
-    Fraction::new(numerator, denominator).unwrap()
-}
 
 #[test]
 fn fractions_sort_by_value() {
@@ -25,12 +24,8 @@ fn the_closest_fractions_are_told_apart() {
 
 #[test]
 fn the_latest_step_has_the_greatest_time() {
-    let glasses = [fraction(17, 2), fraction(9, 1)].map(|duration| Prop::Glass(Glass { duration }));
-    let steps = [
-        Step { cue: Cue::Now, actions: vec![Action::Flip(0), Action::Flip(1)] },
-        Step { cue: Cue::On(Event::RunsOut(0)), actions: vec![] },
-        Step { cue: Cue::On(Event::RunsOut(1)), actions: vec![] },
-    ];
+    let glasses = [fraction(17, 2), fraction(9, 1)].map(glass);
+    let steps = [now(&[Action::Flip(0), Action::Flip(1)]), when_out(0, &[]), when_out(1, &[])];
     let times = play(&glasses, &steps).unwrap().step_times;
     assert_eq!(times.iter().max(), Some(&fraction(9, 1)));
     assert_eq!(times[1].min(times[2]), fraction(17, 2));
@@ -40,14 +35,13 @@ fn the_latest_step_has_the_greatest_time() {
 fn assortment() -> Vec<Fraction> {
     let numbers = [1, 2, 3, 7, 17, 1 << 31, (1 << 32) + 1, M / 3, M / 2, M - 2, M - 1, M];
     let given: Vec<_> = numbers.iter().flat_map(|&n| numbers.map(|d| fraction(n, d))).collect();
-    let flip = Step { cue: Cue::Now, actions: vec![Action::Flip(0)] };
-    let steps = [flip, Step { cue: Cue::On(Event::RunsOut(0)), actions: vec![] }];
+    let steps = [now(&[Action::Flip(0)]), when_out(0, &[])];
 
     let mut made = given.clone();
     for (a, b) in given.iter().zip(&given[1..]) {
         made.extend(a.plus(b));
         made.extend(a.minus(b).or_else(|_| b.minus(a)));
-        made.extend(play(&[Prop::Glass(Glass { duration: *a })], &steps).unwrap().step_times);
+        made.extend(play(&[glass(*a)], &steps).unwrap().step_times);
     }
     made
 }
