@@ -13,7 +13,7 @@ None.
    - In a letter, the water of a fill, or the total from the tap. That's so with or without a limit, and comes before the limit.
 2. **Nobody acts on a guess.** Each step happens at the start or at an event that can be seen, and each pour stops at a level that can be seen. Nobody compares two props by eye, or adds a mark.
 3. **The timeline is whole.** It has every event up to the last step, in order and at its true time, even one that an action then undoes. Events that happen at the same time are reported together.
-4. **An uneven candle's length tells nothing.** No timeline gives it, and it meets no goal of length. A wait for any length of it but zero is a guess, even if it's whole or an event falls at that time.
+4. **An uneven candle's length tells nothing.** No timeline gives it, and it meets no goal of length. A wait for a mark on it, or for any length of it but zero, is a guess, even if it's whole or an event falls at that time.
 5. **Nothing comes from nowhere.** A flip keeps the sand, and a pour keeps the water.
 6. **A sound plan is accepted by `play`,** and an unsound one is refused at its first bad step.
 7. **Fractions compare by value.** No comparison that compiles gives a wrong answer for two fractions that the library made.
@@ -52,8 +52,3 @@ None.
 - Once an equal goal has been met, an answer with the right amount is missed if it names another step, even one at the same time, or else if its prop has already been counted. An answer that's missed sets no step and uses up no prop.
 - Where an answer has several faults, the first of these is given: it's missing, it's of the wrong kind, it names no such step, it names no such jug or candle, its candle is uneven and partly burned, its steps are in the wrong order, or its time is too large to hold. A prop that isn't a jug is no such jug, and one that isn't a candle is no such candle.
 - Forbidden preparation is reported whenever an answer names two steps in order and the first is after time 0, even if the time between them is wrong or too large to hold.
-
-### What Rust passes in
-- Only a bad prop, a bad fraction, a goal of zero or a goal of length that isn't below 1 makes no sense, and is turned away.
-- A caller can write over a fraction's fields. The library turns such a fraction away, but Rust's own comparisons may misorder it.
-- A step number, a prop number or a limit on flips or matches that's above 2^56 is turned away, even in a spare answer.
